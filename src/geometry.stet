@@ -1,0 +1,50 @@
+// Rectangles of pixels, and the grid of tiles that a panel is divided into.
+
+// A tile is a square of this many pixels a side, so that one of its rows fills a 64-bit word.
+pub const tile_size = 16
+
+// Display controllers address pixels with 16 bits.
+pub type Coordinate = Int where 0 <= it <= 65_535
+pub type Length = Int where 1 <= it <= 65_535
+
+// An area in pixels, measured from the top left corner of the panel.
+pub data Rect { x: Coordinate, y: Coordinate, width: Length, height: Length }
+
+// The first column that's past the rectangle.
+pub fn Rect.right(self) -> Int { @x + @width }
+
+// The first row that's below the rectangle.
+pub fn Rect.bottom(self) -> Int { @y + @height }
+
+pub fn Rect.has(self, x: Int, y: Int) -> Bool { @x <= x < @right() and @y <= y < @bottom() }
+
+// Whether the two have a pixel in common.
+pub fn Rect.overlaps(self, other: Rect) -> Bool {
+  spec corner_x = max(@x, other.x)
+  spec corner_y = max(@y, other.y)
+
+  claim if result { @has(corner_x, corner_y) and other.has(corner_x, corner_y) }
+  claim every x: Coordinate {
+    every y: Coordinate {
+      if @has(x, y) and other.has(x, y) { result }
+    }
+  }
+
+  @x < other.right() and other.x < @right() and @y < other.bottom() and other.y < @bottom()
+}
+
+// A position in the grid of tiles, across or down.
+pub type GridLine = Int where 0 <= it <= 8192
+
+// An area in whole tiles. `right` and `bottom` are just outside it.
+pub data Block { left: GridLine, top: GridLine, right: GridLine, bottom: GridLine }
+
+// The tiles that an area touches.
+pub fn Block.covering(area: Rect) -> Block {
+  Block {
+    left: area.x / tile_size,
+    top: area.y / tile_size,
+    right: area.right().ceil_div(tile_size),
+    bottom: area.bottom().ceil_div(tile_size),
+  }
+}

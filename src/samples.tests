@@ -1,0 +1,14 @@
+// What the tests draw with.
+import random { Rng }
+import ./geometry { Rect }
+
+// Up to five tiles, and seldom a whole number of them.
+pub type Side = Int where 1 <= it <= 70
+
+pub fn rect(x: Int, y: Int, width: Int, height: Int) -> Rect { Rect { x, y, width, height } }
+
+pub fn random_area(edit rng: Rng, bounds: Rect) -> Rect {
+  x = rng.below(bounds.width)
+  y = rng.below(bounds.height)
+  rect(x, y, 1 + rng.below(bounds.width - x), 1 + rng.below(bounds.height - y))
+}
