@@ -11,6 +11,7 @@ pub type Length = geometry.Length
 pub type Rect = geometry.Rect
 pub type Level = picture.Level
 pub type Picture = picture.Picture
+pub type WrongByteCount = picture.WrongByteCount
 
 pub const tile_size = geometry.tile_size
 pub const black: picture.Level = picture.black

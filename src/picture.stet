@@ -25,10 +25,14 @@ pub Picture is Equal
 
 // A picture that's all one level.
 pub fn Picture.new(width: Length, height: Length, level: Level = white) -> Picture {
-  count = width.ceil_div(tile_size) * height.ceil_div(tile_size)
-  var picture = Picture { width, height, tiles: List.filled(count, [u64(0); tile_size]) }
+  var picture = Picture.all_black(width, height)
   picture.fill(picture.bounds(), level)
   picture
+}
+
+fn Picture.all_black(width: Length, height: Length) -> Picture {
+  count = width.ceil_div(tile_size) * height.ceil_div(tile_size)
+  Picture { width, height, tiles: List.filled(count, [u64(0); tile_size]) }
 }
 
 pub fn Picture.bounds(self) -> Rect { Rect { x: 0, y: 0, width: @width, height: @height } }
@@ -61,6 +65,56 @@ pub fn Picture.fill(edit self, area: Rect, level: Level) {
   }
 }
 
+pub data WrongByteCount { expected: Int, actual: Int }
+
+WrongByteCount is Shown {
+  fn text(self) -> Text {
+    "the picture needs {@expected} bytes, but there are {@actual}"
+  }
+}
+
+// Reads the usual four-bit frame buffer: rows from the top, two pixels to a byte, and the left one
+// in the high half. Each row starts on a new byte.
+pub fn Picture.from_packed(width: Length, height: Length, bytes: [u8]) -> Picture
+    fails WrongByteCount {
+  stride = width.ceil_div(2)
+  if bytes.size != stride * height {
+    fail WrongByteCount { expected: stride * height, actual: bytes.size }
+  }
+
+  var picture = Picture.all_black(width, height)
+  last = picture.columns() - 1
+  last_mask = first_pixels(width - last * tile_size)
+  for y in 0..height {
+    line = bytes[y * stride..(y + 1) * stride]
+    for column in 0..last { picture.word(column, y) = line.load_be64(8 * column) }
+    picture.word(last, y) = line[8 * last..].load_le64_padded().swap_bytes() & last_mask
+  }
+
+  picture
+}
+
+// An area's pixels, in the form that `from_packed` reads. If the width is odd, each row ends with
+// four bits of 0.
+pub fn Picture.packed(self, area: Rect) -> List<u8> {
+  require @contains(area)
+
+  stride = area.width.ceil_div(2)
+  size = stride * area.height
+
+  // A row's last word may spill into the next row, which then overwrites it.
+  var bytes = List.filled(size + 8, u8(0))
+  for line in 0..area.height {
+    for done in 0..area.width by tile_size {
+      word = @word_from(area.x + done, area.y + line) & first_pixels(area.width - done)
+      bytes.store_be64(line * stride + done / 2, word)
+    }
+  }
+
+  bytes.truncate(size)
+  bytes
+}
+
 // How many tiles wide the picture is.
 internal fn Picture.columns(self) -> Int { @width.ceil_div(tile_size) }
 
@@ -68,6 +122,15 @@ internal fn Picture.tile_index(self, column: Int, row: Int) -> Int { row * @colu
 
 fn Picture.word(self, column: Size, y: Size) -> edit u64 {
   @tiles[@tile_index(column, y / tile_size)][y % tile_size]
+}
+
+// The word's worth of pixels that starts at (x, y), which may lie across two tiles.
+fn Picture.word_from(self, x: Size, y: Size) -> u64 {
+  column = x / tile_size
+  shift = 4 * (x % tile_size)
+  first = @word(column, y) <<% shift
+  if shift == 0 or column + 1 == @columns() { return first }
+  first | (@word(column + 1, y) >> (64 - shift))
 }
 
 fn Picture.paint(edit self, column: Size, y: Size, mask: u64, level: Level) {
