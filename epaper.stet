@@ -4,6 +4,7 @@ pub module
 
 import ./src/geometry
 import ./src/picture
+import ./src/waveform
 
 pub type Coordinate = geometry.Coordinate
 
@@ -12,6 +13,9 @@ pub type Rect = geometry.Rect
 pub type Level = picture.Level
 pub type Picture = picture.Picture
 pub type WrongByteCount = picture.WrongByteCount
+pub type Waveform = waveform.Waveform
+pub type Climate = waveform.Climate
+pub type Allowance = waveform.Allowance
 
 pub const tile_size = geometry.tile_size
 pub const black: picture.Level = picture.black

@@ -1,0 +1,97 @@
+// The panel's drive sequences, and the choice between them.
+import ./change { Change }
+
+// From the quickest to the slowest. All but `flash` are quick updates: they move only the pixels
+// that change, and leave `ghost` points of ghosting. A flash drives every pixel, and cleans it.
+pub table Waveform | base_time: Duration | ghost: u8 {
+  animation        | 120ms               | 3
+  mono             | 260ms               | 2
+  four_grays       | 300ms               | 2
+  all_grays        | 450ms               | 1
+  flash            | 800ms               | 0
+}
+
+pub fn Waveform.is_quick(self) -> Bool { self is not :flash }
+
+// Cold ink moves slowly, which multiplies both an update's time and its ghosting.
+pub table Climate | sluggishness: u8 {
+  cold            | 3
+  cool            | 2
+  warm            | 1
+}
+
+pub fn Climate.at(celsius: Int) -> Climate {
+  claim (result is :cold) == (celsius < 5) and (result is :warm) == (celsius >= 15)
+
+  if celsius < 5 { :cold } else if celsius < 15 { :cool } else { :warm }
+}
+
+pub fn Waveform.time(self, climate: Climate) -> Duration { @base_time * Int(climate.sluggishness) }
+
+fn Waveform.ghost_in(self, climate: Climate) -> Int { Int(@ghost) * climate.sluggishness }
+
+table hardest_change(waveform: Waveform) -> Change {
+  :animation  => :mono_to_mono
+  :mono       => :to_mono
+  :four_grays => :to_four_grays
+  :all_grays  => :to_any_gray
+  :flash      => :reset
+}
+
+table works_in(waveform: Waveform, climate: Climate) -> Bool {
+  :flash     | _     => true
+  _          | :cold => false
+  :animation | :cool => false
+  _          | _     => true
+}
+
+// What a tile may go through between flashes. With 0 for either, every update is a flash.
+pub data Allowance { quick_updates: u16 = 16, ghost: u16 = 32 }
+
+// What a tile has gone through since its last flash.
+pub data Wear { quick_updates: u16 = 0, ghost: u16 = 0 }
+
+pub spec fn Wear.is_within(self, allowance: Allowance) -> Bool {
+  @quick_updates <= allowance.quick_updates and @ghost <= allowance.ghost
+}
+
+// A quick update counts against every tile that it covers, but only ghosts those that change.
+pub fn Wear.after(self, waveform: Waveform, change: Change, climate: Climate) -> Wear {
+  if not waveform.is_quick() { return Wear {} }
+  added = if change is :unchanged { 0 } else { waveform.ghost_in(climate) }
+  Wear { quick_updates: @quick_updates + 1, ghost: u16(@ghost + added) }
+}
+
+// The quickest waveform that can make a change in this climate, and stay within the allowance.
+pub fn choose(change: Change, wear: Wear, climate: Climate, allowance: Allowance) -> Waveform {
+  claim suits(result, change, wear, climate, allowance)
+  claim every other: Waveform {
+    if suits(other, change, wear, climate, allowance) { result.base_time <= other.base_time }
+  }
+
+  // These don't go through `suits`, so they hold even if it's wrong.
+  claim if wear.is_within(allowance) { wear.after(result, change, climate).is_within(allowance) }
+  claim if climate is :cold or change is :reset { result is :flash }
+  claim if result is :animation { climate is :warm and change is :unchanged | :mono_to_mono }
+
+  for waveform in [Waveform.animation, :mono, :four_grays, :all_grays] {
+    if suits(waveform, change, wear, climate, allowance) { return waveform }
+  }
+
+  :flash
+}
+
+fn suits(
+  waveform: Waveform,
+  change: Change,
+  wear: Wear,
+  climate: Climate,
+  allowance: Allowance,
+) -> Bool {
+  has_room = wear.quick_updates < allowance.quick_updates
+    and wear.ghost + waveform.ghost_in(climate) <= allowance.ghost
+
+  works_in(waveform, climate)
+    and not change.is_harder_than(hardest_change(waveform))
+    and (has_room or not waveform.is_quick())
+}
