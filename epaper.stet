@@ -4,6 +4,7 @@ pub module
 
 import ./src/geometry
 import ./src/picture
+import ./src/slots
 import ./src/waveform
 
 pub type Coordinate = geometry.Coordinate
@@ -16,6 +17,8 @@ pub type WrongByteCount = picture.WrongByteCount
 pub type Waveform = waveform.Waveform
 pub type Climate = waveform.Climate
 pub type Allowance = waveform.Allowance
+pub type SlotCount = slots.SlotCount
+pub type Update = slots.Update
 
 pub const tile_size = geometry.tile_size
 pub const black: picture.Level = picture.black

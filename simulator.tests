@@ -1,0 +1,75 @@
+import ./epaper { black, white }
+import ./src/samples { rect }
+
+fn left_half(waveform: Waveform) -> Update { Update { slot: 0, area: rect(0, 0, 4, 4), waveform } }
+
+fn SimulatedPanel.draw_left(edit self, waveform: Waveform, level: Level) {
+  @begin(left_half(waveform), Picture(8, 4, level))
+  @advance(10s)
+}
+
+test "separate areas change at once, each in its own time" {
+  var panel = SimulatedPanel(8, 4, 2)
+  right = Update { slot: 1, area: rect(4, 0, 4, 4), waveform: :flash }
+  panel.begin(left_half(:mono), Picture(8, 4))
+  panel.begin(right, Picture(8, 4))
+  expect panel.advance(259ms) == []
+  expect panel.advance(1ms) == [left_half(:mono)]
+  expect panel.shown().get(3, 0) == white and panel.shown().get(4, 0) == 7
+  expect panel.advance(540ms) == [right]
+  expect panel.shown() == Picture(8, 4)
+}
+
+test "a cold panel is slower" {
+  var panel = SimulatedPanel(8, 4, 1)
+  panel.celsius = 0
+  panel.begin(left_half(:flash), Picture(8, 4))
+  expect panel.advance(2399ms) == []
+  expect panel.advance(1ms) == [left_half(:flash)]
+}
+
+test "quick updates leave a growing ghost, and a flash cleans it" {
+  var panel = SimulatedPanel(8, 4, 1)
+  panel.draw_left(:flash, white)
+  for brightness in [249, 243] {
+    panel.draw_left(:animation, black)
+    panel.draw_left(:animation, white)
+    expect panel.brightness(0, 0) == brightness
+  }
+
+  panel.draw_left(:flash, white)
+  expect panel.brightness(0, 0) == 255
+  panel.draw_left(:mono, black)
+  expect panel.most_quick_updates == 4
+}
+
+test "a busy slot, a busy area and an area off the panel are refused" {
+  var panel = SimulatedPanel(8, 4, 2)
+  panel.begin(left_half(:flash), Picture(8, 4))
+  (slot, x, broken) = each(
+    (0, 4, Violation.slot_unavailable),
+    (2, 4, :slot_unavailable),
+    (1, 3, :overlap),
+    (1, 5, :out_of_bounds),
+  )
+  update = Update { slot, area: rect(x, 0, 4, 4), waveform: :flash }
+  expect panel.violation(update, Picture(8, 4)) == broken
+}
+
+fn verdict(waveform: Waveform, from: Level, to: Level, celsius: Int) -> Violation? {
+  var panel = SimulatedPanel(8, 4, 1)
+  panel.draw_left(:flash, from)
+  panel.celsius = celsius
+  panel.violation(left_half(waveform), Picture(8, 4, to))
+}
+
+test verdict {
+  :animation, 0, 15, 15 => none
+  :animation, 7, 7, 15  => none
+  :animation, 0, 15, 14 => :too_cold
+  :animation, 5, 15, 20 => :wrong_levels
+  :mono, 0, 5, 20       => :wrong_levels
+  :four_grays, 0, 6, 20 => :wrong_levels
+  :all_grays, 0, 6, 4   => :too_cold
+  :flash, 0, 6, 4       => none
+}
