@@ -48,3 +48,33 @@ pub fn Block.covering(area: Rect) -> Block {
     bottom: area.bottom().ceil_div(tile_size),
   }
 }
+
+pub fn Block.of_tile(column: GridLine, row: GridLine) -> Block {
+  Block { left: column, top: row, right: column + 1, bottom: row + 1 }
+}
+
+pub fn Block.tile_count(self) -> Int { (@right - @left) * (@bottom - @top) }
+
+pub fn Block.overlaps(self, other: Block) -> Bool {
+  @left < other.right and other.left < @right and @top < other.bottom and other.top < @bottom
+}
+
+// The smallest block that holds both.
+pub fn Block.join(self, other: Block) -> Block {
+  Block {
+    left: min(@left, other.left),
+    top: min(@top, other.top),
+    right: max(@right, other.right),
+    bottom: max(@bottom, other.bottom),
+  }
+}
+
+pub type Axis = across | down
+
+pub fn Block.start(self, axis: Axis) -> GridLine {
+  if axis is :across { @left } else { @top }
+}
+
+pub fn Block.end(self, axis: Axis) -> GridLine {
+  if axis is :across { @right } else { @bottom }
+}

@@ -55,6 +55,10 @@ pub spec fn Wear.is_within(self, allowance: Allowance) -> Bool {
   @quick_updates <= allowance.quick_updates and @ghost <= allowance.ghost
 }
 
+pub fn Wear.worst(self, other: Wear) -> Wear {
+  Wear { quick_updates: max(@quick_updates, other.quick_updates), ghost: max(@ghost, other.ghost) }
+}
+
 // A quick update counts against every tile that it covers, but only ghosts those that change.
 pub fn Wear.after(self, waveform: Waveform, change: Change, climate: Climate) -> Wear {
   if not waveform.is_quick() { return Wear {} }

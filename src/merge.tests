@@ -1,0 +1,88 @@
+import random
+
+fn sample_time(region: Region) -> Duration {
+  if region.change is :mono_to_mono { 120ms } else { 450ms }
+}
+
+// In a map, t is a tile of text, p is one of a photo, # is busy and a space ends a row. The result
+// has a letter for each region, in reading order.
+fn merged(map: Str, limit: Int) -> Text {
+  rows = map.split(' ').list()
+  var tiles = List<Region>(), busy = List<Block>()
+  for y, row in rows {
+    for x, mark in row.bytes {
+      block = Block.of_tile(x, y)
+      change: Change = if mark == 'p' { :to_any_gray } else { :mono_to_mono }
+      if mark == '#' { busy.push(block) }
+      if mark is 't' | 'p' {
+        tiles.push(Region { block, change, wear: Wear {}, since: 0 })
+      }
+    }
+  }
+
+  regions = merge(edit tiles, busy, limit, sample_time)
+    .sorted_by(region => (region.block.top, region.block.left))
+  var drawn = ""
+  for y, row in rows {
+    if y > 0 { drawn.add(" ") }
+    for x, mark in row.bytes {
+      found = regions.find_where(region => region.block.overlaps(Block.of_tile(x, y)))
+      drawn.push_char(Char(found.map(i => u8(65 + i)) else mark))
+    }
+  }
+
+  drawn
+}
+
+test merged {
+  "... ...", 4              => "... ..."
+  "t.t. .t..", 4            => "AAA. AAA."
+  "t.......t..........t", 3 => "A.......B..........C"
+  "t.......t..........t", 2 => "AAAAAAAAA..........B"
+  "t.......t..........t", 1 => "AAAAAAAAAAAAAAAAAAAA"
+  "pptttt pptttt", 4        => "AABBBB AABBBB"
+  "t.t t#t t.t", 1          => "A.B A#B A.B"
+  "ttt t#t ttt", 1          => "ABC A#C ADC"
+}
+
+test "regions hold every tile once, fit them tightly and avoid busy blocks" (seed: u32, count: u8) {
+  var rng = random.new(seed), busy = List<Block>(), tiles = List<Region>()
+  for _ in 0..rng.below(4) {
+    (x, y) = (rng.below(20), rng.below(20))
+    busy.push(Block.of_tile(x, y).join(Block.of_tile(x + rng.below(6), y + rng.below(6))))
+  }
+
+  for _ in 0..count {
+    block = Block.of_tile(rng.below(24), rng.below(24))
+    if busy.any(other => other.overlaps(block)) or tiles.any(tile => tile.block == block) {
+      continue
+    }
+
+    wear = Wear { quick_updates: u16(rng.below(99)), ghost: u16(rng.below(99)) }
+    tiles.push(Region { block, change: Change.all[1 + rng.below(5)], wear, since: rng.below(99) })
+  }
+
+  limit = 1 + rng.below(8)
+  var scratch = copy tiles
+  regions = merge(edit scratch, busy, limit, sample_time)
+  if busy.is_empty() { expect regions.size <= limit }
+  for tile in tiles {
+    expect regions.count(region => region.block.overlaps(tile.block)) == 1
+  }
+
+  for region in regions {
+    expect regions.count(other => other.block.overlaps(region.block)) == 1
+    expect not busy.any(block => block.overlaps(region.block))
+
+    inside = tiles.filter(tile => tile.block.overlaps(region.block))
+    for axis in Axis.all {
+      expect inside.map(tile => tile.block.start(axis)).min() == region.block.start(axis)
+      expect inside.map(tile => tile.block.end(axis)).max() == region.block.end(axis)
+    }
+
+    expect inside.map(tile => Int(tile.change)).max() == Int(region.change)
+    expect inside.map(tile => tile.wear.quick_updates).max() == region.wear.quick_updates
+    expect inside.map(tile => tile.wear.ghost).max() == region.wear.ghost
+    expect inside.map(tile => tile.since).min() == region.since
+  }
+}
