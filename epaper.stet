@@ -4,6 +4,7 @@ pub module
 
 import ./src/geometry
 import ./src/picture
+import ./src/planner
 import ./src/slots
 import ./src/waveform
 
@@ -19,6 +20,8 @@ pub type Climate = waveform.Climate
 pub type Allowance = waveform.Allowance
 pub type SlotCount = slots.SlotCount
 pub type Update = slots.Update
+pub type Planner = planner.Planner
+pub type WrongSize = planner.WrongSize
 
 pub const tile_size = geometry.tile_size
 pub const black: picture.Level = picture.black

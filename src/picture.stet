@@ -120,6 +120,15 @@ internal fn Picture.columns(self) -> Int { @width.ceil_div(tile_size) }
 
 internal fn Picture.tile_index(self, column: Int, row: Int) -> Int { row * @columns() + column }
 
+// A block's pixels, without any that stick out past the picture's edge.
+internal fn Picture.area_of(self, block: Block) -> Rect {
+  x = block.left * tile_size
+  y = block.top * tile_size
+  right = min(block.right * tile_size, @width)
+  bottom = min(block.bottom * tile_size, @height)
+  Rect { x, y, width: right - x, height: bottom - y }
+}
+
 fn Picture.word(self, column: Size, y: Size) -> edit u64 {
   @tiles[@tile_index(column, y / tile_size)][y % tile_size]
 }

@@ -1,0 +1,162 @@
+// Keeps track of each tile, and decides which updates to start. It has no clock and does no I/O.
+import ./change { Change, change_between }
+import ./geometry { Block, Length, Rect }
+import ./merge { Region }
+import ./picture { Picture }
+import ./slots { SlotCount, Slots, Update }
+import ./waveform { Allowance, Climate, Waveform, Wear, choose }
+
+// `change` takes the tile from the frame to the wanted picture, and has been waiting since request
+// number `since`. A tile starts out needing a flash, because nobody knows what it shows.
+data TileState {
+  change: Change = :reset,
+  is_busy: Bool = false,
+  wear: Wear = Wear {},
+  since: Int = 0,
+}
+
+pub type Planner {
+  // The last picture that was submitted.
+  pub readonly wanted: Picture,
+  // What the panel will show once the running updates finish. Take an update's pixels from here:
+  // they stay the same while it runs, whatever is submitted.
+  pub readonly frame: Picture,
+  pub readonly allowance: Allowance,
+  states: List<TileState>,
+  slots: Slots,
+  requests: Int = 0,
+  // Whether anything has happened since the last plan, so that idle polling costs nothing.
+  has_news: Bool = true,
+}
+
+pub data WrongSize { panel_width: Length, panel_height: Length }
+
+WrongSize is Shown {
+  fn text(self) -> Text {
+    "the picture isn't {@panel_width} by {@panel_height}, as the panel is"
+  }
+}
+
+// A planner for a panel of the same size as `first`, which it draws with a flash.
+pub fn Planner.new(
+  take first: Picture,
+  slots: SlotCount,
+  allowance: Allowance = Allowance {},
+) -> Planner {
+  states = List.filled(first.tiles.size, TileState {})
+  Planner { wanted: first, frame: first, allowance, states, slots: Slots(slots) }
+}
+
+// Makes this the picture to show. Parts of earlier ones that haven't been started are skipped.
+pub fn Planner.submit(edit self, picture: Picture) fails WrongSize {
+  if picture.width != @wanted.width or picture.height != @wanted.height {
+    fail WrongSize { panel_width: @wanted.width, panel_height: @wanted.height }
+  }
+
+  @requests += 1
+  for i, tile in picture.tiles {
+    if tile == @wanted.tiles[i] { continue }
+    @wanted.tiles[i] = tile
+    @states[i].request(change_between(@frame.tiles[i], tile), @requests)
+    @has_news = true
+  }
+}
+
+// Returns the updates to start now, given the panel's temperature. They count as running from here
+// on, so start them all, and call `finish` as each one ends.
+pub fn Planner.plan(edit self, celsius: Int) -> List<Update> {
+  if not @has_news or @slots.first_free() is none { return [] }
+  @has_news = false
+
+  climate = Climate.at(celsius)
+  var updates = List<Update>()
+  for region in @waiting_regions(climate) {
+    slot = @slots.first_free() else break
+    updates.push(@start(slot, region.block, climate))
+  }
+
+  updates
+}
+
+// Records that a slot's update has been drawn.
+pub fn Planner.finish(edit self, slot: Size) {
+  require @is_running(slot)
+
+  block = Block.covering(@slots.release(slot))
+  for row in block.top..block.bottom {
+    for column in block.left..block.right {
+      @states[@frame.tile_index(column, row)].is_busy = false
+    }
+  }
+
+  @has_news = true
+}
+
+pub fn Planner.is_running(self, slot: Size) -> Bool { @slots.is_running(slot) }
+
+// Whether nothing is running and nothing is left to draw.
+pub fn Planner.is_idle(self) -> Bool {
+  @slots.are_all_free() and @states.all(state => state.change is :unchanged)
+}
+
+// The rectangles that could start now. The longest wait comes first, so that an animation can't
+// keep a slot to itself.
+fn Planner.waiting_regions(self, climate: Climate) -> List<Region> {
+  columns = @frame.columns()
+  var tiles = List<Region>()
+  for i, state in @states {
+    if state.change is :unchanged or state.is_busy { continue }
+    block = Block.of_tile(i % columns, i / columns)
+    tiles.push(Region { block, change: state.change, wear: state.wear, since: state.since })
+  }
+
+  // The limit counts busy slots too. Squeezing distant changes into the last free slot would wear
+  // and block everything between them, to save a short wait.
+  busy = @slots.areas.filter_map(area => area.map(Block.covering))
+  regions = merge.merge(edit tiles, busy, @slots.areas.size, region => {
+    choose(region.change, region.wear, climate, @allowance).base_time
+  })
+
+  regions.sorted_by(region => region.since)
+}
+
+fn Planner.start(edit self, slot: Size, block: Block, climate: Climate) -> Update {
+  update = Update { slot, area: @frame.area_of(block), waveform: @waveform_for(block, climate) }
+  @slots.occupy(update)
+  for row in block.top..block.bottom {
+    for column in block.left..block.right {
+      i = @frame.tile_index(column, row)
+      TileState { change, wear, .. } = @states[i]
+      if change is not :unchanged { @frame.tiles[i] = @wanted.tiles[i] }
+      worn = wear.after(update.waveform, change, climate)
+      @states[i] = TileState { change: :unchanged, is_busy: true, wear: worn }
+    }
+  }
+
+  update
+}
+
+// Merging only saw the tiles that change. This also looks at the others that the block covers.
+fn Planner.waveform_for(self, block: Block, climate: Climate) -> Waveform {
+  var hardest = Change.unchanged, worst = Wear {}
+  for row in block.top..block.bottom {
+    for column in block.left..block.right {
+      state = @states[@frame.tile_index(column, row)]
+      hardest = change.harder(hardest, state.change)
+      worst = worst.worst(state.wear_at_stake())
+    }
+  }
+
+  choose(hardest, worst, climate, @allowance)
+}
+
+// A tile that's already waiting keeps its place in line, and one that needs a flash still does.
+fn TileState.request(edit self, change: Change, number: Int) {
+  if @change is :unchanged { @since = number }
+  if @change is not :reset { @change = change }
+}
+
+// A tile that doesn't change gains no ghost, so its ghost is no reason to flash.
+fn TileState.wear_at_stake(self) -> Wear {
+  if @change is :unchanged { Wear { ..@wear, ghost: 0 } } else { @wear }
+}

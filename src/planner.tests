@@ -1,0 +1,123 @@
+import ./picture { Level, black, white }
+import ./samples { rect }
+
+// An idle planner whose panel is white.
+fn settled(slots: SlotCount = 4, allowance: Allowance = Allowance {}) -> Planner {
+  var planner = Planner(Picture(200, 100), slots, allowance)
+  _ = planner.run_round()
+  planner
+}
+
+fn Planner.draw(edit self, area: Rect, level: Level) {
+  var picture = copy @wanted
+  picture.fill(area, level)
+  @submit(picture)
+}
+
+fn Planner.toggle(edit self, x: Int, y: Int) { @draw(rect(x, y, 1, 1), white - @wanted.get(x, y)) }
+
+fn Planner.run_round(edit self) -> List<Waveform> {
+  updates = @plan(20)
+  for update in updates { @finish(update.slot) }
+  updates.map(update => update.waveform)
+}
+
+fn Planner.planned_areas(edit self) -> List<Rect> { @plan(20).map(update => update.area) }
+
+test "the whole panel is flashed first, even if the picture is replaced before that" {
+  var planner = Planner(Picture(200, 100), 4)
+  if each(false, true) { planner.toggle(0, 0) }
+  expect not planner.is_idle()
+  expect planner.plan(20) == [Update { slot: 0, area: rect(0, 0, 200, 100), waveform: :flash }]
+  expect not planner.is_idle()
+  planner.finish(0)
+  expect planner.is_idle()
+}
+
+test "a change that's undone before it starts drives nothing" {
+  var planner = settled()
+  planner.toggle(5, 5)
+  planner.toggle(5, 5)
+  expect planner.is_idle()
+  expect planner.plan(20) == []
+}
+
+test "a picture of another size is refused" {
+  var planner = settled()
+  expect planner.submit(each(Picture(199, 100, black), Picture(200, 101, black))) fails WrongSize {
+    ..,
+  }
+
+  expect planner.is_idle()
+}
+
+test "distant changes run at once, each with its own waveform" {
+  var planner = settled()
+  planner.draw(rect(3, 3, 20, 5), black)
+  planner.draw(rect(199, 99, 1, 1), 7)
+  expect planner.plan(20) == [
+    Update { slot: 0, area: rect(0, 0, 32, 16), waveform: :animation },
+    Update { slot: 1, area: rect(192, 96, 8, 4), waveform: :all_grays },
+  ]
+}
+
+test "a busy area waits and keeps its pixels, while a free one goes ahead" {
+  var planner = settled()
+  planner.toggle(0, 0)
+  expect planner.planned_areas() == [rect(0, 0, 16, 16)]
+  planner.draw(rect(0, 0, 32, 16), 5)
+  expect planner.planned_areas() == [rect(16, 0, 16, 16)]
+  expect planner.frame.get(0, 0) == black
+  planner.finish(0)
+  expect planner.planned_areas() == [rect(0, 0, 16, 16)]
+}
+
+test "with one slot, all the changes share a rectangle" {
+  var planner = settled(slots: 1)
+  planner.toggle(0, 0)
+  planner.toggle(199, 99)
+  expect planner.planned_areas() == [rect(0, 0, 200, 100)]
+}
+
+test "the change that has waited longest gets the free slot, even if it's redrawn" {
+  var planner = settled(slots: 2)
+  planner.toggle(0, 99)
+  _ = planner.plan(20)
+  planner.toggle(192, 0)
+  planner.toggle(0, 0)
+  planner.toggle(193, 0)
+  expect planner.planned_areas() == [rect(192, 0, 8, 16)]
+  planner.finish(0)
+  expect planner.planned_areas() == [rect(0, 0, 16, 16)]
+}
+
+fn blinks(allowance: Allowance) -> List<Waveform> {
+  var planner = settled(allowance: allowance), used = List<Waveform>()
+  for _ in 0..4 {
+    planner.toggle(0, 0)
+    used.append(planner.run_round())
+  }
+
+  used
+}
+
+test blinks {
+  Allowance { quick_updates: 2 } => [:animation, :animation, :flash, :animation]
+  Allowance { ghost: 5 }         => [:animation, :mono, :flash, :animation]
+  Allowance { quick_updates: 0 } => [:flash, :flash, :flash, :flash]
+}
+
+// Draws one tile, and then its two neighbors in a rectangle that covers it.
+fn across_worn_tile(allowance: Allowance) -> List<Waveform> {
+  var planner = settled(1, allowance)
+  planner.toggle(16, 0)
+  _ = planner.run_round()
+  planner.toggle(0, 0)
+  planner.toggle(32, 0)
+  planner.run_round()
+}
+
+test across_worn_tile {
+  Allowance { quick_updates: 1 } => [:flash]
+  Allowance { ghost: 3 }         => [:animation]
+}
