@@ -87,6 +87,15 @@ pub fn SimulatedPanel.advance(edit self, elapsed: Duration) -> ignorable List<Up
   finished
 }
 
+// Cuts a slot's update short, as a dip in the power would, and returns it. Its area is left murky.
+pub fn SimulatedPanel.spoil(edit self, slot: Size) -> ignorable Update? {
+  require slot < @slots.size
+
+  job = try @slots[slot].take()
+  each_point(job.update.area, (x, y) => { @pixel(x, y).level = murky })
+  job.update
+}
+
 pub fn SimulatedPanel.running(self) -> List<Update> { @slots.filter_map(job => job?.update) }
 
 // The level of each pixel. An area keeps its old levels until its update finishes.

@@ -73,3 +73,11 @@ test verdict {
   :all_grays, 0, 6, 4   => :too_cold
   :flash, 0, 6, 4       => none
 }
+
+test "a spoiled update frees its slot and leaves its area murky" {
+  var panel = SimulatedPanel(8, 4, 1)
+  panel.draw_left(:flash, white)
+  panel.begin(left_half(:mono), Picture(8, 4, black))
+  expect panel.spoil(0) == left_half(:mono)
+  expect panel.running() == [] and panel.shown().get(0, 0) == 7
+}

@@ -62,6 +62,22 @@ pub fn Planner.submit(edit self, picture: Picture) fails WrongSize {
   }
 }
 
+// Asks for a cleaning flash of every tile that the area touches. Also call this when an update
+// fails, along with `finish`, since nobody knows what its area shows.
+pub fn Planner.request_flash(edit self, area: Rect) {
+  require @frame.contains(area)
+
+  @requests += 1
+  block = Block.covering(area)
+  for row in block.top..block.bottom {
+    for column in block.left..block.right {
+      @states[@frame.tile_index(column, row)].request(:reset, @requests)
+    }
+  }
+
+  @has_news = true
+}
+
 // Returns the updates to start now, given the panel's temperature. They count as running from here
 // on, so start them all, and call `finish` as each one ends.
 pub fn Planner.plan(edit self, celsius: Int) -> List<Update> {

@@ -121,3 +121,14 @@ test across_worn_tile {
   Allowance { quick_updates: 1 } => [:flash]
   Allowance { ghost: 3 }         => [:animation]
 }
+
+test "a requested flash waits for the update under it, and survives a new picture" {
+  var planner = settled()
+  planner.toggle(0, 0)
+  _ = planner.plan(20)
+  planner.request_flash(rect(5, 5, 1, 1))
+  expect planner.plan(20) == []
+  planner.toggle(1, 1)
+  planner.finish(0)
+  expect planner.plan(20) == [Update { slot: 0, area: rect(0, 0, 16, 16), waveform: :flash }]
+}
