@@ -4,7 +4,7 @@
 
 pub module
 
-import ./epaper { Climate, Length, Level, Picture, Rect, SlotCount, Update, Waveform }
+import ./epaper { Climate, Length, Level, Panel, Picture, Rect, SlotCount, Update, Waveform }
 
 // What a pixel shows at power-on, or after its update was cut short.
 const murky: u8 = 7
@@ -22,6 +22,7 @@ pub type SimulatedPanel {
   pub readonly most_quick_updates: Int = 0,
   pixels: List<Pixel>,
   slots: List<Job?>,
+  spoiled_slots: Set<Int> = Set(),
 }
 
 // The ways that an update can break the panel's rules.
@@ -33,6 +34,20 @@ pub fn SimulatedPanel.new(width: Length, height: Length, slots: SlotCount) -> Si
     height,
     pixels: List.filled(width * height, Pixel {}),
     slots: List.filled(slots, none),
+  }
+}
+
+pub SimulatedPanel is Panel {
+  fn temperature(self) -> Panel.temperature { :celsius(@celsius) }
+
+  fn start(edit self, update: Update, frame: Picture) -> Panel.start {
+    @begin(update, frame)
+    :started
+  }
+
+  fn status(self, slot: Size) -> Panel.status {
+    if @slots[slot] is not none { return :busy }
+    if @spoiled_slots.has(slot) { :spoiled } else { :free }
   }
 }
 
@@ -65,6 +80,7 @@ pub fn SimulatedPanel.begin(edit self, update: Update, picture: Picture) {
   var levels = List<u8>()
   each_point(update.area, (x, y) => levels.push(u8(picture.get(x, y))))
   climate = Climate.at(@celsius)
+  _ = @spoiled_slots.swap_remove(update.slot)
   @slots[update.slot] = Job { update, levels, climate, time_left: update.waveform.time(climate) }
 }
 
@@ -93,6 +109,7 @@ pub fn SimulatedPanel.spoil(edit self, slot: Size) -> ignorable Update? {
 
   job = try @slots[slot].take()
   each_point(job.update.area, (x, y) => { @pixel(x, y).level = murky })
+  @spoiled_slots.add(slot)
   job.update
 }
 

@@ -81,7 +81,7 @@ pub fn Planner.request_flash(edit self, area: Rect) {
 // Returns the updates to start now, given the panel's temperature. They count as running from here
 // on, so start them all, and call `finish` as each one ends.
 pub fn Planner.plan(edit self, celsius: Int) -> List<Update> {
-  if not @has_news or @slots.first_free() is none { return [] }
+  if not @may_have_updates() { return [] }
   @has_news = false
 
   climate = Climate.at(celsius)
@@ -96,7 +96,7 @@ pub fn Planner.plan(edit self, celsius: Int) -> List<Update> {
 
 // Records that a slot's update has been drawn.
 pub fn Planner.finish(edit self, slot: Size) {
-  require @is_running(slot)
+  require @running_area(slot) is not none
 
   block = Block.covering(@slots.release(slot))
   for row in block.top..block.bottom {
@@ -108,7 +108,12 @@ pub fn Planner.finish(edit self, slot: Size) {
   @has_news = true
 }
 
-pub fn Planner.is_running(self, slot: Size) -> Bool { @slots.is_running(slot) }
+pub fn Planner.slot_count(self) -> Size { @slots.areas.size }
+
+pub fn Planner.running_area(self, slot: Size) -> Rect? { try @slots.areas.get(slot) }
+
+// If this is false, `plan` would return nothing, so there's no need to read the temperature.
+pub fn Planner.may_have_updates(self) -> Bool { @has_news and @slots.first_free() is not none }
 
 // Whether nothing is running and nothing is left to draw.
 pub fn Planner.is_idle(self) -> Bool {

@@ -21,10 +21,6 @@ pub fn Slots.first_free(self) -> Size? { @areas.find_where(area => area is none)
 
 pub fn Slots.are_all_free(self) -> Bool { @areas.all(area => area is none) }
 
-pub fn Slots.is_running(self, slot: Size) -> Bool {
-  slot < @areas.size and @areas[slot] is not none
-}
-
 // Every update passes through here on its way out, so a mistake in merging can't reach the panel.
 pub fn Slots.occupy(edit self, update: Update) {
   require update.slot < @areas.size, @areas[update.slot] is none
@@ -35,7 +31,7 @@ pub fn Slots.occupy(edit self, update: Update) {
 
 // Frees a slot, and returns the area that it was driving.
 pub fn Slots.release(edit self, slot: Size) -> Rect {
-  require @is_running(slot)
+  require slot < @areas.size
 
-  @areas[slot].take() else panic("a running slot has an area")
+  @areas[slot].take() else panic("the slot isn't running")
 }

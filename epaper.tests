@@ -1,0 +1,66 @@
+import ./simulator { SimulatedPanel }
+
+// Drives the panel until it's idle, and returns the waveforms that it completed.
+fn settle(edit planner: Planner, edit panel: SimulatedPanel) -> List<Waveform> {
+  var completed = List<Update>()
+  for _ in 0..5 {
+    with Panel = edit panel { drive(edit planner) }
+    completed.append(panel.advance(1s))
+  }
+
+  expect planner.is_idle() and panel.shown() == planner.wanted
+  completed.map(update => update.waveform)
+}
+
+// A white panel, with two distant dots waiting to be drawn.
+fn two_dots() -> (Planner, SimulatedPanel) {
+  var page = Picture(160, 4), planner = Planner(page, 2), panel = SimulatedPanel(160, 4, 2)
+  expect settle(edit planner, edit panel) == [:flash]
+  page.set(0, 0, black)
+  page.set(159, 0, black)
+  planner.submit(page)
+  (planner, panel)
+}
+
+test "a submitted picture reaches the panel, which is then left alone" {
+  var (planner, panel) = two_dots()
+  expect settle(edit planner, edit panel) == [:animation, :animation]
+
+  calls = Panel.status.calls.size + Panel.temperature.calls.size
+  with Panel = edit panel { drive(edit planner) }
+  expect Panel.status.calls.size + Panel.temperature.calls.size == calls
+}
+
+test "a spoiled update is drawn again with a flash" {
+  var (planner, panel) = two_dots()
+  with Panel = edit panel { drive(edit planner) }
+  panel.spoil(0)
+  expect settle(edit planner, edit panel) == [:flash, :animation]
+}
+
+test "updates that weren't confirmed are drawn again with a flash" {
+  var (planner, panel) = two_dots()
+  Panel.start.answer_next(each(:failed, :timed_out, :canceled, :malformed))
+  with Panel = edit panel { expect drive(edit planner) fails :not_started }
+  expect settle(edit planner, edit panel) == [:flash, :flash]
+}
+
+test "nothing starts without a temperature" {
+  var (planner, panel) = two_dots()
+  Panel.temperature.answer_next(each(:failed, :timed_out))
+  with Panel = edit panel { expect drive(edit planner) fails :no_temperature }
+  expect panel.running() == []
+  expect settle(edit planner, edit panel) == [:animation, :animation]
+}
+
+test "a slot whose status is unknown stays taken" {
+  var (planner, panel) = two_dots()
+  with Panel = edit panel {
+    drive(edit planner)
+    Panel.status.answer_next(each(:failed, :timed_out))
+    expect drive(edit planner) fails :no_status
+  }
+
+  expect planner.running_area(0) is not none
+  expect settle(edit planner, edit panel) == [:animation, :animation]
+}
