@@ -7,6 +7,8 @@ fn sample_time(region: Region) -> Duration {
 // In a map, t is a tile of text, p is one of a photo, # is busy and a space ends a row. The result
 // has a letter for each region, in reading order.
 fn merged(map: Str, limit: Int) -> Text {
+  require map.size <= 4096  // No picture is more tiles than this across or down.
+
   rows = map.split(' ').list()
   var tiles = List<Region>(), busy = List<Block>()
   for y, row in rows {

@@ -1,0 +1,100 @@
+// Whole sessions, judged by what the simulated panel sees. It panics if areas overlap, if a slot is
+// busy, or if a waveform doesn't suit the levels or the temperature.
+import random { Rng }
+import ../epaper { Allowance, Panel, Picture, Planner, Update, black, drive, white }
+import ../simulator { SimulatedPanel }
+import ../src/samples { random_area, rect }
+
+// A connection that may lose an order to start, or the answer to one.
+type Link = sound | loses_order | loses_answer
+
+Link is Panel {
+  forward temperature, status
+
+  fn start(self, update: Update, frame: Picture) -> Panel.start {
+    if self is :loses_order { return :failed }
+    answer = Panel.start(update, frame)
+    if self is :loses_answer { :failed } else { answer }
+  }
+}
+
+type Session { page: Picture, planner: Planner, panel: SimulatedPanel }
+
+fn Session.new(width: Int, height: Int, slots: Int, allowance: Allowance) -> Session {
+  page = Picture(width, height)
+  Session {
+    page,
+    planner: Planner(page, slots, allowance),
+    panel: SimulatedPanel(width, height, slots),
+  }
+}
+
+fn Session.run(edit self, elapsed: Duration, link: Link = :sound) {
+  with Panel = edit @panel {
+    with Panel = link {
+      drive(edit @planner) catch :not_started { expect link is not :sound }
+    }
+  }
+
+  @panel.advance(elapsed)
+  if @planner.is_idle() { expect @panel.running() == [] and @panel.shown() == @page }
+}
+
+// Most marks are small and black or white, so that slots run side by side and tiles wear out.
+fn Session.scribble(edit self, edit rng: Rng) {
+  for _ in 0..=rng.below(4) {
+    area = random_area(edit rng, @page.bounds())
+    level = if rng.chance(0.7) { 15 * rng.below(2) } else { rng.below(16) }
+    @page.fill(if rng.chance(0.2) { area } else { rect(area.x, area.y, 1, 1) }, level)
+  }
+
+  @planner.submit(@page)
+}
+
+test "the rules hold through random pictures, weather and faults" (seed: u32) {
+  set_time_limit(120s)
+  var rng = random.new(seed)
+  allowance = Allowance { quick_updates: u16(rng.below(6)), ghost: u16(rng.below(30)) }
+  slots = 1 + rng.below(5)
+  var session = Session(1 + rng.below(130), 1 + rng.below(70), slots, allowance)
+  for _ in 0..120 {
+    match rng.below(40) {
+      0 => session.panel.celsius = [-5, 4, 5, 14, 15, 20, 25, 40][rng.below(8)]
+      1 => session.panel.spoil(rng.below(slots))
+      2 => session.planner.request_flash(random_area(edit rng, session.page.bounds()))
+      3 => session.run(10ms, :loses_order)
+      4 => session.run(10ms, :loses_answer)
+      5..=19 => session.scribble(edit rng)
+      else => session.run(rng.below(500) * 1ms)
+    }
+  }
+
+  // Once everything that's running has ended, one more round of updates draws all the rest.
+  session.panel.advance(10s)
+  session.run(10s)
+  session.run(0s)
+  expect session.planner.is_idle()
+  expect session.panel.shown() == session.page
+  expect session.panel.most_quick_updates <= allowance.quick_updates
+}
+
+test "a change gets its turn among more animations than there are slots" {
+  var session = Session(500, 1, each(1..4), Allowance {})
+  session.run(1s)
+
+  // The spots take turns to blink, so that their updates end at different times.
+  still = each(0..5)
+  for tick in 0..60 {
+    spot = tick % 5
+    if spot != still {
+      session.page.set(100 * spot, 0, white - session.page.get(100 * spot, 0))
+    }
+
+    if tick == 20 { session.page.set(100 * still, 0, black) }
+    session.planner.submit(session.page)
+    session.run(40ms)
+  }
+
+  expect not session.planner.is_idle()
+  expect session.panel.shown().get(100 * still, 0) == black
+}
