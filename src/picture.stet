@@ -19,7 +19,7 @@ pub type Picture {
   pub readonly width: Length,
   pub readonly height: Length,
   internal tiles: List<Tile>,
-}
+} where tiles.size == width.ceil_div(tile_size) * height.ceil_div(tile_size)
 
 pub Picture is Equal
 
@@ -118,7 +118,32 @@ pub fn Picture.packed(self, area: Rect) -> List<u8> {
 // How many tiles wide the picture is.
 internal fn Picture.columns(self) -> Int { @width.ceil_div(tile_size) }
 
-internal fn Picture.tile_index(self, column: Int, row: Int) -> Int { row * @columns() + column }
+fn Picture.tile_index(self, column: Int, row: Int) -> Int { row * @columns() + column }
+
+// The positions in `tiles` of a block's tiles, each once.
+internal fn Picture.tile_indexes(self, block: Block) -> List<Size> {
+  require block.right <= @columns()
+  claim is_rising(result)
+
+  var indexes = List<Size>()
+  for row in block.top..block.bottom {
+    invariant is_rising(indexes) and every i in indexes { i < @tile_index(0, row) }
+
+    for column in block.left..block.right {
+      invariant is_rising(indexes) and every i in indexes { i < @tile_index(column, row) }
+
+      indexes.push(@tile_index(column, row))
+    }
+  }
+
+  indexes
+}
+
+spec fn is_rising(numbers: [Size]) -> Bool {
+  every i in 0..numbers.size {
+    every j in 0..i { numbers[j] < numbers[i] }
+  }
+}
 
 // A block's pixels, without any that stick out past the picture's edge.
 internal fn Picture.area_of(self, block: Block) -> Rect {

@@ -1,5 +1,5 @@
 // Keeps track of each tile, and decides which updates to start. It has no clock and does no I/O.
-import ./change { Change, change_between }
+import ./change { Change, change_between, harder }
 import ./geometry { Block, Length, Rect }
 import ./merge { Region }
 import ./picture { Picture }
@@ -28,6 +28,13 @@ pub type Planner {
   // Whether anything has happened since the last plan, so that idle polling costs nothing.
   has_news: Bool = true,
 }
+  claim @frame.width == @wanted.width and @frame.height == @wanted.height
+  claim @frame.tiles.size == @states.size and @wanted.tiles.size == @states.size
+  // No change is ever forgotten.
+  claim every i, state in @states {
+    if state.change is :unchanged { @frame.tiles[i] == @wanted.tiles[i] }
+  }
+  claim every state in @states { state.wear.is_within(@allowance) }
 
 pub data WrongSize { panel_width: Length, panel_height: Length }
 
@@ -49,6 +56,10 @@ pub fn Planner.new(
 
 // Makes this the picture to show. Parts of earlier ones that haven't been started are skipped.
 pub fn Planner.submit(edit self, picture: Picture) fails WrongSize {
+  claim fails == (picture.width != old @wanted.width or picture.height != old @wanted.height)
+  claim if succeeds { @wanted == picture } else { identical(self, old self) }
+  claim identical(@frame, old @frame)
+
   if picture.width != @wanted.width or picture.height != @wanted.height {
     fail WrongSize { panel_width: @wanted.width, panel_height: @wanted.height }
   }
@@ -68,13 +79,7 @@ pub fn Planner.request_flash(edit self, area: Rect) {
   require @frame.contains(area)
 
   @requests += 1
-  block = Block.covering(area)
-  for row in block.top..block.bottom {
-    for column in block.left..block.right {
-      @states[@frame.tile_index(column, row)].request(:reset, @requests)
-    }
-  }
-
+  for i in @frame.tile_indexes(Block.covering(area)) { @states[i].request(:reset, @requests) }
   @has_news = true
 }
 
@@ -98,13 +103,8 @@ pub fn Planner.plan(edit self, celsius: Int) -> List<Update> {
 pub fn Planner.finish(edit self, slot: Size) {
   require @running_area(slot) is not none
 
-  block = Block.covering(@slots.release(slot))
-  for row in block.top..block.bottom {
-    for column in block.left..block.right {
-      @states[@frame.tile_index(column, row)].is_busy = false
-    }
-  }
-
+  area = @slots.release(slot)
+  for i in @frame.tile_indexes(Block.covering(area)) { @states[i].is_busy = false }
   @has_news = true
 }
 
@@ -117,6 +117,10 @@ pub fn Planner.may_have_updates(self) -> Bool { @has_news and @slots.first_free(
 
 // Whether nothing is running and nothing is left to draw.
 pub fn Planner.is_idle(self) -> Bool {
+  claim if result {
+    @frame == @wanted and every area in @slots.areas { area is none }
+  }
+
   @slots.are_all_free() and @states.all(state => state.change is :unchanged)
 }
 
@@ -142,30 +146,38 @@ fn Planner.waiting_regions(self, climate: Climate) -> List<Region> {
 }
 
 fn Planner.start(edit self, slot: Size, block: Block, climate: Climate) -> Update {
-  update = Update { slot, area: @frame.area_of(block), waveform: @waveform_for(block, climate) }
+  covered = @frame.tile_indexes(block)
+  waveform = @waveform_for(covered, climate)
+  update = Update { slot, area: @frame.area_of(block), waveform }
+
+  // allow(slow-guard): It's one pass over the slots for each update.
   @slots.occupy(update)
-  for row in block.top..block.bottom {
-    for column in block.left..block.right {
-      i = @frame.tile_index(column, row)
-      TileState { change, wear, .. } = @states[i]
-      if change is not :unchanged { @frame.tiles[i] = @wanted.tiles[i] }
-      worn = wear.after(update.waveform, change, climate)
-      @states[i] = TileState { change: :unchanged, is_busy: true, wear: worn }
-    }
+  for done, i in covered {
+    invariant every k in done..covered.size { @states[covered[k]] == (old @states)[covered[k]] }
+
+    TileState { change, wear, .. } = @states[i]
+    if change is not :unchanged { @frame.tiles[i] = @wanted.tiles[i] }
+    worn = wear.after(waveform, change, climate)
+    @states[i] = TileState { change: :unchanged, is_busy: true, wear: worn }
   }
 
   update
 }
 
-// Merging only saw the tiles that change. This also looks at the others that the block covers.
-fn Planner.waveform_for(self, block: Block, climate: Climate) -> Waveform {
+// Merging only saw the tiles that change. This also looks at the others that an update covers.
+fn Planner.waveform_for(self, covered: [Size], climate: Climate) -> Waveform {
+  claim every i in covered {
+    @states[i].wear_at_stake().can_afford(result, climate, @allowance)
+  }
+
   var hardest = Change.unchanged, worst = Wear {}
-  for row in block.top..block.bottom {
-    for column in block.left..block.right {
-      state = @states[@frame.tile_index(column, row)]
-      hardest = change.harder(hardest, state.change)
-      worst = worst.worst(state.wear_at_stake())
+  for done, i in covered {
+    invariant every j in covered[..done] {
+      j < @states.size and worst.worst(@states[j].wear_at_stake()) == worst
     }
+
+    hardest = harder(hardest, @states[i].change)
+    worst = worst.worst(@states[i].wear_at_stake())
   }
 
   choose(hardest, worst, climate, @allowance)

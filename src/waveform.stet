@@ -59,8 +59,16 @@ pub fn Wear.worst(self, other: Wear) -> Wear {
   Wear { quick_updates: max(@quick_updates, other.quick_updates), ghost: max(@ghost, other.ghost) }
 }
 
+pub fn Wear.can_afford(self, waveform: Waveform, climate: Climate, allowance: Allowance) -> Bool {
+  if not waveform.is_quick() { return true }
+  @quick_updates < allowance.quick_updates
+    and @ghost + waveform.ghost_in(climate) <= allowance.ghost
+}
+
 // A quick update counts against every tile that it covers, but only ghosts those that change.
 pub fn Wear.after(self, waveform: Waveform, change: Change, climate: Climate) -> Wear {
+  claim result.quick_updates == if waveform is :flash { 0 } else { @quick_updates + 1 }
+
   if not waveform.is_quick() { return Wear {} }
   added = if change is :unchanged { 0 } else { waveform.ghost_in(climate) }
   Wear { quick_updates: @quick_updates + 1, ghost: u16(@ghost + added) }
@@ -92,10 +100,7 @@ fn suits(
   climate: Climate,
   allowance: Allowance,
 ) -> Bool {
-  has_room = wear.quick_updates < allowance.quick_updates
-    and wear.ghost + waveform.ghost_in(climate) <= allowance.ghost
-
   works_in(waveform, climate)
     and not change.is_harder_than(hardest_change(waveform))
-    and (has_room or not waveform.is_quick())
+    and wear.can_afford(waveform, climate, allowance)
 }
