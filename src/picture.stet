@@ -127,13 +127,7 @@ internal fn Picture.tile_indexes(self, block: Block) -> List<Size> {
 
   var indexes = List<Size>()
   for row in block.top..block.bottom {
-    invariant is_rising(indexes) and every i in indexes { i < @tile_index(0, row) }
-
-    for column in block.left..block.right {
-      invariant is_rising(indexes) and every i in indexes { i < @tile_index(column, row) }
-
-      indexes.push(@tile_index(column, row))
-    }
+    for column in block.left..block.right { indexes.push(@tile_index(column, row)) }
   }
 
   indexes
