@@ -35,6 +35,8 @@ pub type Planner {
     if state.change is :unchanged { @frame.tiles[i] == @wanted.tiles[i] }
   }
   claim every state in @states { state.wear.is_within(@allowance) }
+  claim every pub method { @allowance == old @allowance }
+  claim every pub method except [submit] { @wanted == old @wanted }
 
 pub data WrongSize { panel_width: Length, panel_height: Length }
 
@@ -50,6 +52,8 @@ pub fn Planner.new(
   slots: SlotCount,
   allowance: Allowance = Allowance {},
 ) -> Planner {
+  claim result.wanted == old first and result.allowance == allowance
+
   states = List.filled(first.tiles.size, TileState {})
   Planner { wanted: first, frame: first, allowance, states, slots: Slots(slots) }
 }
