@@ -64,3 +64,11 @@ test "a slot whose status is unknown stays taken" {
   expect planner.running_area(0) is not none
   expect settle(edit planner, edit panel) == [:animation, :animation]
 }
+
+test "failures say what went wrong" {
+  expect "{PanelError.not_started}" == "the panel didn't confirm an update"
+  expect "{WrongSize { panel_width: 8, panel_height: 6 }}"
+    == "the picture isn't 8 by 6, as the panel is"
+  expect "{WrongByteCount { expected: 4, actual: 3 }}"
+    == "the picture needs 4 bytes, but there are 3"
+}
