@@ -10,3 +10,13 @@
 3. No tile gets more than its allowance of quick updates without a cleaning flash.
 4. No area gets a drive sequence that can't draw its gray levels, or that it's too cold for.
 5. Every change gets its turn, however busy the rest of the screen is, and the panel goes idle once I stop submitting.
+
+## Other rules that a user would notice
+- The first picture is drawn with a flash of the whole panel, since nobody knows what it showed before.
+- A picture's sides are 1 to 65,535 pixels, and needn't be whole tiles. Rectangles are whole tiles, cut off at the panel's edge.
+- A change that's replaced before its update starts is never shown. A running update is never interrupted.
+- A worn tile isn't flashed until an update covers it or a flash is requested. Its whole rectangle then flashes.
+- Changes share a rectangle unless cutting it in two saves an eighth of its area times its drive time, and a few tiles more. So changes scattered all over the panel become one update.
+- Changes are merged into at most as many rectangles as there are slots, unless it takes more to get around running updates. The one that has waited longest starts first.
+- If an update is spoiled or its start isn't confirmed, its area is drawn again with a flash. After an unconfirmed start, so are those of the updates that were to start after it.
+- No temperature is refused. Keeping a panel within its rated range is up to the caller.
