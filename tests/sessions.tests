@@ -98,3 +98,21 @@ test "a change gets its turn among more animations than there are slots" {
   expect not session.planner.is_idle()
   expect session.panel.shown().get(100 * still, 0) == black
 }
+
+test "a change gets its turn even if every slot's area is always ready to run again" {
+  var session = Session(500, 1, 2, Allowance {})
+  session.run(1s)
+
+  // The second spot starts late, so that the two slots are never free together.
+  (still, first, second) = each((0, 250, 499), (499, 0, 250))
+  for tick in 0..40 {
+    gray = 1 + tick % 13
+    session.page.set(first, 0, gray)
+    if tick >= 3 { session.page.set(second, 0, gray) }
+    if tick == 5 { session.page.set(still, 0, black) }
+    session.planner.submit(session.page)
+    session.run(40ms)
+  }
+
+  expect session.panel.shown().get(still, 0) == black
+}
