@@ -16,8 +16,8 @@ fn Planner.draw(edit self, area: Rect, level: Level) {
 
 fn Planner.toggle(edit self, x: Int, y: Int) { @draw(rect(x, y, 1, 1), white - @wanted.get(x, y)) }
 
-fn Planner.run_round(edit self) -> List<Waveform> {
-  updates = @plan(20)
+fn Planner.run_round(edit self, celsius: Int = 20) -> List<Waveform> {
+  updates = @plan(celsius)
   for update in updates { @finish(update.slot) }
   updates.map(update => update.waveform)
 }
@@ -91,20 +91,57 @@ test "the change that has waited longest gets the free slot, even if it's redraw
   expect planner.planned_areas() == [rect(0, 0, 16, 16)]
 }
 
-fn blinks(allowance: Allowance) -> List<Waveform> {
+test "a requested flash goes behind older changes, and ahead of newer ones" {
+  var planner = settled(slots: 2)
+  planner.toggle(0, 99)
+  _ = planner.plan(20)
+  planner.toggle(192, 0)
+  planner.request_flash(rect(0, 0, 1, 1))
+  expect planner.planned_areas() == [rect(192, 0, 8, 16)]
+  planner.finish(1)
+  planner.toggle(192, 0)
+  expect planner.planned_areas() == [rect(0, 0, 16, 16)]
+}
+
+fn blinks(allowance: Allowance, celsius: Int) -> List<Waveform> {
   var planner = settled(allowance: allowance), used = List<Waveform>()
   for _ in 0..4 {
     planner.toggle(0, 0)
-    used.append(planner.run_round())
+    used.append(planner.run_round(celsius))
   }
 
   used
 }
 
 test blinks {
-  Allowance { quick_updates: 2 } => [:animation, :animation, :flash, :animation]
-  Allowance { ghost: 5 }         => [:animation, :mono, :flash, :animation]
-  Allowance { quick_updates: 0 } => [:flash, :flash, :flash, :flash]
+  Allowance { quick_updates: 2 }, 20 => [:animation, :animation, :flash, :animation]
+  Allowance { ghost: 5 }, 20         => [:animation, :mono, :flash, :animation]
+  Allowance { quick_updates: 0 }, 20 => [:flash, :flash, :flash, :flash]
+  Allowance { ghost: 10 }, 10        => [:mono, :mono, :all_grays, :flash]
+}
+
+test "a worn tile is cut away from the fresh changes beside it, and flashes alone" {
+  var planner = settled(allowance: each(Allowance { quick_updates: 1 }, Allowance { ghost: 3 }))
+  planner.toggle(0, 0)
+  _ = planner.run_round()
+  planner.draw(rect(0, 1, 64, 1), black)
+  expect planner.plan(20) == [
+    Update { slot: 0, area: rect(0, 0, 16, 16), waveform: :flash },
+    Update { slot: 1, area: rect(16, 0, 48, 16), waveform: :animation },
+  ]
+}
+
+fn areas_for_photo_and_text(celsius: Int) -> List<Rect> {
+  var planner = settled()
+  planner.draw(rect(0, 0, 16, 1), 7)
+  planner.draw(rect(16, 0, 48, 1), black)
+  planner.plan(celsius).map(update => update.area)
+}
+
+// In the cold both need a flash, so a cut would save nothing.
+test areas_for_photo_and_text {
+  20 => [rect(0, 0, 16, 16), rect(16, 0, 48, 16)]
+  0  => [rect(0, 0, 64, 16)]
 }
 
 // Draws one tile, and then its two neighbors in a rectangle that covers it.
