@@ -12,3 +12,6 @@ pub fn random_area(edit rng: Rng, bounds: Rect) -> Rect {
   y = rng.below(bounds.height)
   rect(x, y, 1 + rng.below(bounds.width - x), 1 + rng.below(bounds.height - y))
 }
+
+// Half of these are at the edge of a temperature band.
+pub fn random_celsius(edit rng: Rng) -> Int { [-5, 4, 5, 14, 15, 20, 25, 40][rng.below(8)] }

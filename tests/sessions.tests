@@ -1,9 +1,11 @@
 // Whole sessions, judged by what the simulated panel sees. It panics if areas overlap, if a slot is
-// busy, or if a waveform doesn't suit the levels or the temperature.
+// busy, or if a waveform doesn't suit the levels or the temperature. A ledger in front of it
+// follows each tile's wear.
 import random { Rng }
 import ../epaper { Allowance, Panel, Picture, Planner, Update, black, drive, white }
 import ../simulator { SimulatedPanel }
-import ../src/samples { random_area, rect }
+import ../src/samples { random_area, random_celsius, rect }
+import ./ledger { Ledger }
 
 // A connection that may lose an order to start, or the answer to one.
 type Link = sound | loses_order | loses_answer
@@ -18,7 +20,7 @@ Link is Panel {
   }
 }
 
-type Session { page: Picture, planner: Planner, panel: SimulatedPanel }
+type Session { page: Picture, planner: Planner, panel: SimulatedPanel, ledger: Ledger }
 
 fn Session.new(width: Int, height: Int, slots: Int, allowance: Allowance) -> Session {
   page = Picture(width, height)
@@ -26,18 +28,25 @@ fn Session.new(width: Int, height: Int, slots: Int, allowance: Allowance) -> Ses
     page,
     planner: Planner(page, slots, allowance),
     panel: SimulatedPanel(width, height, slots),
+    ledger: Ledger(width, height, allowance),
   }
 }
 
 fn Session.run(edit self, elapsed: Duration, link: Link = :sound) {
   with Panel = edit @panel {
-    with Panel = link {
-      drive(edit @planner) catch :not_started { expect link is not :sound }
+    with Panel = edit @ledger {
+      with Panel = link {
+        drive(edit @planner) catch :not_started { expect link is not :sound }
+      }
     }
   }
 
   @panel.advance(elapsed)
   if @planner.is_idle() { expect @panel.running() == [] and @panel.shown() == @page }
+}
+
+fn Session.spoil(edit self, slot: Size) {
+  if @panel.spoil(slot) is some(update) { @ledger.doubt(update.area) }
 }
 
 // Most marks are small and black or white, so that slots run side by side and tiles wear out.
@@ -57,10 +66,11 @@ test "the rules hold through random pictures, weather and faults" (seed: u32) {
   allowance = Allowance { quick_updates: u16(rng.below(6)), ghost: u16(rng.below(30)) }
   slots = 1 + rng.below(5)
   var session = Session(1 + rng.below(130), 1 + rng.below(70), slots, allowance)
+  session.panel.celsius = random_celsius(edit rng)
   for _ in 0..120 {
     match rng.below(40) {
-      0 => session.panel.celsius = [-5, 4, 5, 14, 15, 20, 25, 40][rng.below(8)]
-      1 => session.panel.spoil(rng.below(slots))
+      0 => session.panel.celsius = random_celsius(edit rng)
+      1 => session.spoil(rng.below(slots))
       2 => session.planner.request_flash(random_area(edit rng, session.page.bounds()))
       3 => session.run(10ms, :loses_order)
       4 => session.run(10ms, :loses_answer)
