@@ -46,6 +46,26 @@ pub fn Ledger.doubt(edit self, area: Rect) {
   }
 }
 
+// The first waveform in README.md's table that can draw this area of the frame.
+pub fn Ledger.quickest(self, area: Rect, frame: Picture, celsius: Int) -> Waveform {
+  var left: List<Waveform> = [:animation, :mono, :four_grays, :all_grays]
+  left.retain(waveform => celsius >= if waveform is :animation { 15 } else { 5 })
+  for account in @accounts {
+    if not account.area.overlaps(area) { continue }
+    before = account.pixels else return :flash
+    if account.quick_updates >= @allowance.quick_updates { return :flash }
+
+    after = frame.packed(account.area)
+    if before == after { continue }
+    left.retain(waveform => {
+      account.ghost + ghost_points(waveform, celsius) <= @allowance.ghost
+        and can_draw_all(waveform, before, after)
+    })
+  }
+
+  left.first() else :flash
+}
+
 // In front of a panel, it's charged for each order that gets there.
 pub Ledger is Panel {
   forward temperature, status
@@ -66,4 +86,25 @@ fn ghost_points(waveform: Waveform, celsius: Int) -> Int {
   }
 
   when_warm * if celsius >= 15 { 1 } else if celsius >= 5 { 2 } else { 3 }
+}
+
+fn can_draw_all(waveform: Waveform, before: [u8], after: [u8]) -> Bool {
+  for i, from in before {
+    to = after[i]
+    if from == to { continue }
+    if not can_draw(waveform, from / 16, to / 16) or not can_draw(waveform, from % 16, to % 16) {
+      return false
+    }
+  }
+
+  true
+}
+
+fn can_draw(waveform: Waveform, from: u8, to: u8) -> Bool {
+  from == to or match waveform {
+    :animation => from is 0 | 15 and to is 0 | 15
+    :mono => to is 0 | 15
+    :four_grays => to is 0 | 5 | 10 | 15
+    :all_grays | :flash => true
+  }
 }
