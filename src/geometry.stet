@@ -18,6 +18,8 @@ pub fn Rect.bottom(self) -> Int { @y + @height }
 
 pub fn Rect.has(self, x: Int, y: Int) -> Bool { @x <= x < @right() and @y <= y < @bottom() }
 
+pub spec fn Rect.starts_on_grid(self) -> Bool { @x % tile_size == 0 and @y % tile_size == 0 }
+
 // Whether the two have a pixel in common.
 pub fn Rect.overlaps(self, other: Rect) -> Bool {
   spec corner_x = max(@x, other.x)
@@ -59,6 +61,23 @@ pub fn Block.overlaps(self, other: Block) -> Bool {
   @left < other.right and other.left < @right and @top < other.bottom and other.top < @bottom
 }
 
+pub spec fn Block.is_one_tile(self) -> Bool { @right == @left + 1 and @bottom == @top + 1 }
+
+// Whether it has the tile at this position in reading order, in a grid that's `columns` wide.
+pub spec fn Block.has_tile(self, index: Int, columns: Int) -> Bool {
+  opaque
+
+  columns > 0 and @left <= index % columns < @right and @top <= index / columns < @bottom
+}
+
+pub spec fn Block.contains(self, other: Block) -> Bool {
+  @left <= other.left and other.right <= @right and @top <= other.top and other.bottom <= @bottom
+}
+
+pub spec fn avoids(block: Block, busy: [Block]) -> Bool {
+  every other in busy { not other.overlaps(block) }
+}
+
 // The smallest block that holds both.
 pub fn Block.join(self, other: Block) -> Block {
   Block {
@@ -67,6 +86,11 @@ pub fn Block.join(self, other: Block) -> Block {
     right: max(@right, other.right),
     bottom: max(@bottom, other.bottom),
   }
+}
+
+pub proof fn sharing_a_tile(a: Block, b: Block, index: Int, columns: Int) {
+  about a.has_tile(index, columns), b.has_tile(index, columns)
+  claim if a.has_tile(index, columns) and b.has_tile(index, columns) { a.overlaps(b) }
 }
 
 pub type Axis = across | down

@@ -2,8 +2,11 @@
 //
 // It starts with one box around them all, and cuts boxes in two along grid lines, shrinking each
 // half to fit its tiles. So the boxes never overlap each other, and no tile is left out.
+
+part proofs/merge
+
 import ./change { Change, harder }
-import ./geometry { Axis, Block }
+import ./geometry { Axis, Block, avoids }
 import ./waveform { Wear }
 
 // A cut uses up a slot, so it has to save an eighth of its box's cost, and this much more. It's
@@ -24,49 +27,167 @@ pub fn Region.join(self, other: Region) -> Region {
   }
 }
 
+pub spec fn Region.covers(self, tile: Region) -> Bool {
+  @block.contains(tile.block) and @since <= tile.since
+}
+
+// It covers all these tiles, each of its edges touches one, and one has waited as long as it says.
+pub spec fn Region.fits(self, tiles: [Region]) -> Bool {
+  opaque
+
+  (every tile in tiles { @covers(tile) }) and @is_made_of(tiles)
+}
+
+pub spec fn Region.is_made_of(self, tiles: [Region]) -> Bool {
+  (any tile in tiles { @covers(tile) and tile.block.left == @block.left })
+    and (any tile in tiles { @covers(tile) and tile.block.top == @block.top })
+    and (any tile in tiles { @covers(tile) and tile.block.right == @block.right })
+    and (any tile in tiles { @covers(tile) and tile.block.bottom == @block.bottom })
+    and (any tile in tiles { @covers(tile) and tile.since == @since })
+}
+
+// Each is a single tile, and none lies in a busy block.
+pub spec fn are_ready(tiles: [Region], busy: [Block]) -> Bool {
+  every tile in tiles { tile.block.is_one_tile() and avoids(tile.block, busy) }
+}
+
+pub spec fn are_apart(regions: [Region]) -> Bool {
+  every i, first in regions {
+    every j, second in regions { i == j or not first.block.overlaps(second.block) }
+  }
+}
+
+// The regions don't overlap each other or a busy block, and every tile is in one. None is larger,
+// or has waited longer, than its tiles make it.
+pub spec fn is_cover(regions: [Region], tiles: [Region], busy: [Block]) -> Bool {
+  are_apart(regions)
+    and (every region in regions { avoids(region.block, busy) and region.is_made_of(tiles) })
+    and (every tile in tiles {
+      any region in regions { region.covers(tile) }
+    })
+}
+
 data Cut { axis: Axis, line: Int, before: Region, after: Region, saving: Int }
 
 // A box around `tiles[from..to]`, and the cut that it would get next.
 data Group { from: Size, to: Size, region: Region, cut: Cut? = none }
 
-// Covers the tiles with regions that overlap neither each other nor a busy block. There are at most
-// `limit`, unless it takes more to get around the busy blocks. `time_for` says how long a region
-// would take to draw.
-//
-// Each of `tiles` is a different single tile, outside the busy blocks. They're left in a new order.
+// Covers the tiles with regions. There are at most `limit`, unless it takes more to get around the
+// busy blocks. `time_for` says how long a region would take to draw. The tiles are left in a new
+// order.
 pub fn merge(
   edit tiles: [Region],
   busy: [Block],
   limit: Int,
   time_for: fn(Region) -> Duration,
 ) -> List<Region> {
-  var whole = tiles.first() else return []
-  for tile in tiles { whole = whole.join(tile) }
+  proved require are_ready(tiles, busy)
+  claim is_cover(result, old tiles, busy)
+  claim if busy.size == 0 { result.size <= max(limit, 1) }
+  claim terminates
 
-  // First come the cuts that have to be made.
-  var blocked: List<Group> = [Group { from: 0, to: tiles.size, region: whole }]
+  if tiles.is_empty() { return [] }
+  var groups = cut_around(edit tiles, busy, time_for)
+  cut_for_savings(edit tiles, edit groups, limit, time_for)
+  proof covers_all(groups, tiles, old tiles, busy)
+  groups.map(group => group.region)
+}
+
+fn box_around(tiles: [Region]) -> Region {
+  require tiles.size > 0
+  claim result.fits(tiles)
+
+  var whole = tiles[0]
+  for done, tile in tiles {
+    invariant every k in 0..done { whole.covers(tiles[k]) }
+    invariant whole.is_made_of(tiles)
+
+    whole = whole.join(tile)
+  }
+
+  whole
+}
+
+// Starts with one box, and makes only the cuts that it takes to get around the busy blocks.
+fn cut_around(
+  edit tiles: [Region],
+  busy: [Block],
+  time_for: fn(Region) -> Duration,
+) -> List<Group> {
+  require tiles.size > 0
+  proved require are_ready(tiles, busy)
+  claim is_permutation(tiles, old tiles) and is_partition(result, tiles)
+  claim every group in result { avoids(group.region.block, busy) }
+  claim if busy.size == 0 { result.size == 1 }
+  claim terminates
+
+  var blocked: List<Group> = [Group { from: 0, to: tiles.size, region: box_around(tiles) }]
   var groups = List<Group>()
   while blocked.pop() is some(group) {
+    invariant is_permutation(tiles, old tiles) and are_ready(tiles, busy)
+    invariant is_partition(groups + blocked, tiles)
+    invariant every done in groups { avoids(done.region.block, busy) }
+    invariant if busy.size == 0 { groups.size + blocked.size == 1 }
+    decreases blocked.sum(each => each.weight())
+
+    prove is_partition(groups + blocked + [group], tiles)
+    proof last_fits(groups + blocked, group, tiles)
     if busy.first_where(block => block.overlaps(group.region.block)) is some(obstacle) {
-      cut = best_cut(tiles, group, obstacle, time_for) else panic("a waiting tile is busy")
-      blocked.extend(split(edit tiles, group, cut))
+      proof obstacle_has_edge_inside(group, tiles, busy, obstacle)
+      cut = best_cut(tiles, group, obstacle, time_for) else never
+      spec before = tiles
+      halves = split(edit tiles, group, cut)
+      proof splitting_last(groups + blocked, group, halves, before, tiles)
+      blocked.extend(halves)
     } else {
+      proof reordering(groups, blocked, [group], tiles)
       groups.push(group)
     }
   }
 
-  // Then come those that save the most. The groups before `priced` already know their cuts.
+  groups
+}
+
+// Makes the cuts that save the most, while there's room for more groups.
+fn cut_for_savings(
+  edit tiles: [Region],
+  edit groups: List<Group>,
+  limit: Int,
+  time_for: fn(Region) -> Duration,
+) {
+  proved require is_partition(groups, tiles), are_single(tiles)
+  claim is_permutation(tiles, old tiles) and is_partition(groups, tiles)
+  claim lie_within(groups, old groups)
+  claim groups.size <= max(limit, old groups.size)
+  claim terminates
+
+  // The groups before `priced` already know their cuts.
   var priced = 0
   while groups.size < limit {
-    for edit group in groups[priced..] { group.cut = worthwhile_cut(tiles, group, time_for) }
+    invariant is_permutation(tiles, old tiles) and are_single(tiles) and is_partition(groups, tiles)
+    invariant lie_within(groups, old groups)
+    invariant 0 <= priced <= groups.size <= max(limit, old groups.size)
+    decreases limit - groups.size
+
+    for i in priced..groups.size {
+      invariant is_partition(groups, tiles) and lie_within(groups, old groups)
+
+      cut = worthwhile_cut(tiles, groups[i], time_for)
+      proof pricing(groups, i, cut, tiles)
+      groups[i].cut = cut
+    }
+
     best = groups.find_max_by(group => group.cut?.saving else 0) else break
     cut = groups[best].cut else break
+    proof moving_to_end(groups, best, tiles)
     chosen = groups.remove(best)
     priced = groups.size
-    groups.extend(split(edit tiles, chosen, cut))
+    proof last_fits(groups, chosen, tiles)
+    spec before = tiles
+    halves = split(edit tiles, chosen, cut)
+    proof splitting_last(groups, chosen, halves, before, tiles)
+    groups.extend(halves)
   }
-
-  groups.map(group => group.region)
 }
 
 // How much of the panel a region ties up, in tiles times milliseconds. Making this small keeps
@@ -76,6 +197,9 @@ fn cost(region: Region, time_for: fn(Region) -> Duration) -> Int {
 }
 
 fn worthwhile_cut(tiles: [Region], group: Group, time_for: fn(Region) -> Duration) -> Cut? {
+  proved require group.fits(tiles), are_single(tiles)
+  claim if result is some(cut) { cut.divides(tiles[group.from..group.to]) }
+
   cut = try best_cut(tiles, group, none, time_for)
   if cut.saving >= min_saving + cost(group.region, time_for) / min_saving_share {
     cut
@@ -91,37 +215,93 @@ fn best_cut(
   obstacle: Block?,
   time_for: fn(Region) -> Duration,
 ) -> Cut? {
-  box = group.region.block
-  uncut = cost(group.region, time_for)
-  var best: Cut? = none
-  for axis in Axis.all {
-    start = box.start(axis)
-    var strips = List<Region?>.filled(box.end(axis) - start, none)
-    for tile in tiles[group.from..group.to] {
-      absorb(edit strips[tile.block.start(axis) - start], tile)
+  proved require group.fits(tiles), are_single(tiles)
+  claim if result is some(cut) { cut.divides(tiles[group.from..group.to]) }
+  claim if obstacle is some(block) and has_edge_inside(block, group.region.block) {
+    result is not none
+  }
+
+  members = tiles[group.from..group.to]
+  across = best_cut_along(:across, members, group.region, obstacle, time_for)
+  down = best_cut_along(:down, members, group.region, obstacle, time_for) else return across
+  if across is some(cut) and cut.saving >= down.saving { cut } else { down }
+}
+
+fn best_cut_along(
+  axis: Axis,
+  tiles: [Region],
+  box: Region,
+  obstacle: Block?,
+  time_for: fn(Region) -> Duration,
+) -> Cut? {
+  proved require box.fits(tiles), are_single(tiles)
+  claim if result is some(cut) { cut.divides(tiles) }
+  claim if obstacle is some(block)
+      and has_edge_between(block, axis, box.block.start(axis), box.block.end(axis)) {
+    result is not none
+  }
+
+  start = box.block.start(axis)
+  spec end = box.block.end(axis)
+  strips = strips_of(tiles, box.block, axis)
+
+  // rest[i] joins the strips from i on.
+  var rest = copy strips
+  for i in reverse 1..rest.size {
+    invariant rest.size == strips.size
+    invariant every k in 0..i - 1 { rest[k] == strips[k] }
+    invariant every k in i - 1..rest.size { rest[k] == joined(tiles, axis, start + k, end) }
+
+    proof joining(tiles, axis, start + i - 1, start + i, end)
+    if rest[i] is some(later) { absorb(edit rest[i - 1], later) }
+  }
+
+  uncut = cost(box, time_for)
+  var best: Cut? = none, passed: Region? = none
+  for i, strip in strips {
+    invariant passed == joined(tiles, axis, start, start + i)
+    invariant if best is some(cut) { cut.divides(tiles) }
+    invariant if obstacle is some(block) and has_edge_between(block, axis, start, start + i) {
+      best is not none
     }
 
-    // rest[i] joins the strips from i on.
-    var rest = copy strips
-    for i in reverse 1..rest.size {
-      if rest[i] is some(later) { absorb(edit rest[i - 1], later) }
-    }
-
-    var passed: Region? = none
-    for i, strip in strips {
-      line = start + i
-      if may_cut_at(axis, line, obstacle) and passed is some(before) and rest[i] is some(after) {
-        saving = uncut - cost(before, time_for) - cost(after, time_for)
-        if saving > (best?.saving else Int.min_value()) {
-          best = Cut { axis, line, before, after, saving }
-        }
+    line = start + i
+    proof sides_fit(tiles, box, axis, line)
+    if may_cut_at(axis, line, obstacle) and passed is some(before) and rest[i] is some(after) {
+      saving = uncut - cost(before, time_for) - cost(after, time_for)
+      if best is not some(so_far) or saving > so_far.saving {
+        best = Cut { axis, line, before, after, saving }
       }
-
-      if strip is some(region) { absorb(edit passed, region) }
     }
+
+    proof joining(tiles, axis, start, line, line + 1)
+    if strip is some(region) { absorb(edit passed, region) }
   }
 
   best
+}
+
+// Joins the tiles in each of a box's columns, or each of its rows.
+fn strips_of(tiles: [Region], box: Block, axis: Axis) -> List<Region?> {
+  spec first = box.start(axis)
+
+  proved require first < box.end(axis)
+  proved require every tile in tiles { first <= tile.block.start(axis) < box.end(axis) }
+  claim result.size == box.end(axis) - first
+  claim every i, strip in result { strip == joined(tiles, axis, first + i, first + i + 1) }
+
+  start = box.start(axis)
+  var strips = List<Region?>.filled(box.end(axis) - start, none)
+  for done, tile in tiles {
+    invariant strips.size == box.end(axis) - start
+    invariant every i, strip in strips {
+      strip == joined(tiles[..done], axis, start + i, start + i + 1)
+    }
+
+    absorb(edit strips[tile.block.start(axis) - start], tile)
+  }
+
+  strips
 }
 
 fn may_cut_at(axis: Axis, line: Int, obstacle: Block?) -> Bool {
@@ -135,14 +315,24 @@ inline fn absorb(edit total: Region?, region: Region) {
 
 // Moves the group's tiles to their sides of the cut, and returns the two halves.
 fn split(edit tiles: [Region], group: Group, cut: Cut) -> [Group; 2] {
+  proved require group.fits(tiles), are_single(tiles), cut.divides(tiles[group.from..group.to])
+  claim is_split(group, result, old tiles, tiles)
+
   var middle = group.from
   for i in group.from..group.to {
+    invariant group.from <= middle <= i
+    invariant is_shuffled(old tiles, tiles, group.from, group.to)
+    invariant every k in group.from..middle { tiles[k].block.start(cut.axis) < cut.line }
+    invariant every k in middle..i { tiles[k].block.start(cut.axis) >= cut.line }
+
     if tiles[i].block.start(cut.axis) < cut.line {
+      proof swapping(old tiles, tiles, group.from, group.to, i, middle)
       tiles.swap(i, middle)
       middle += 1
     }
   }
 
+  proof halving(group, cut, middle, old tiles, tiles)
   [
     Group { from: group.from, to: middle, region: cut.before },
     Group { from: middle, to: group.to, region: cut.after },

@@ -1,5 +1,8 @@
 // Pictures of 16 gray levels. They're stored tile by tile, so that comparing or copying a tile
 // touches 128 bytes in a row.
+
+part proofs/picture
+
 import ./geometry { Block, Length, Rect, tile_size }
 
 pub type Level = Int where 0 <= it <= 15
@@ -118,29 +121,59 @@ pub fn Picture.packed(self, area: Rect) -> List<u8> {
 // How many tiles wide the picture is.
 internal fn Picture.columns(self) -> Int { @width.ceil_div(tile_size) }
 
+// Whether the block has any tiles, and they're all in the picture.
+internal spec fn Picture.has_block(self, block: Block) -> Bool {
+  block.left < block.right <= @columns() and block.top < block.bottom <= @height.ceil_div(tile_size)
+}
+
+// Whether the area is a block of tiles, cut off at the picture's edge.
+internal spec fn Picture.is_whole_tiles(self, area: Rect) -> Bool {
+  @contains(area)
+    and area.starts_on_grid()
+    and (area.right() % tile_size == 0 or area.right() == @width)
+    and (area.bottom() % tile_size == 0 or area.bottom() == @height)
+}
+
+// Where a position in `tiles` is in the grid.
+internal fn Picture.block_at(self, index: Size) -> Block {
+  proved require index < @tiles.size
+  claim result.is_one_tile() and @has_block(result) and result.has_tile(index, @columns())
+  claim every block: Block { block.has_tile(index, @columns()) == block.overlaps(result) }
+
+  Block.of_tile(index % @columns(), index / @columns())
+}
+
 fn Picture.tile_index(self, column: Int, row: Int) -> Int { row * @columns() + column }
 
 // The positions in `tiles` of a block's tiles, each once.
 internal fn Picture.tile_indexes(self, block: Block) -> List<Size> {
-  require block.right <= @columns()
-  claim is_rising(result)
+  proved require @has_block(block)
+  claim is_rising(result) and every i in result { i < @tiles.size }
+  claim every i in 0..@tiles.size { result.has(i) == block.has_tile(i, @columns()) }
 
   var indexes = List<Size>()
   for row in block.top..block.bottom {
-    for column in block.left..block.right { indexes.push(@tile_index(column, row)) }
+    invariant lists_tiles_before(indexes, block, @columns(), row * @columns())
+
+    proof skipping(indexes, block, @columns(), row, 0, block.left)
+    for column in block.left..block.right {
+      invariant lists_tiles_before(indexes, block, @columns(), row * @columns() + column)
+
+      proof listing(indexes, block, @columns(), row, column)
+      indexes.push(@tile_index(column, row))
+    }
+
+    proof skipping(indexes, block, @columns(), row, block.right, @columns())
   }
 
   indexes
 }
 
-spec fn is_rising(numbers: [Size]) -> Bool {
-  every i in 0..numbers.size {
-    every j in 0..i { numbers[j] < numbers[i] }
-  }
-}
-
 // A block's pixels, without any that stick out past the picture's edge.
 internal fn Picture.area_of(self, block: Block) -> Rect {
+  proved require @has_block(block)
+  claim @is_whole_tiles(result) and Block.covering(result) == block
+
   x = block.left * tile_size
   y = block.top * tile_size
   right = min(block.right * tile_size, @width)

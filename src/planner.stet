@@ -1,7 +1,7 @@
 // Keeps track of each tile, and decides which updates to start. It has no clock and does no I/O.
 import ./change { Change, change_between, harder }
 import ./geometry { Block, Length, Rect }
-import ./merge { Region }
+import ./merge { Region, are_apart }
 import ./picture { Picture }
 import ./slots { SlotCount, Slots, Update }
 import ./waveform { Allowance, Climate, Waveform, Wear, choose }
@@ -34,6 +34,10 @@ pub type Planner {
   claim every i, state in @states {
     if state.change is :unchanged { @frame.tiles[i] == @wanted.tiles[i] }
   }
+  claim every area in @slots.areas {
+    if area is some(running) { @frame.is_whole_tiles(running) }
+  }
+  claim every i, state in @states { state.is_busy == @slots.drive_tile(i, @frame.columns()) }
   claim every state in @states { state.wear.is_within(@allowance) }
   claim every pub method { @allowance == old @allowance }
   claim every pub method except [submit] { @wanted == old @wanted }
@@ -90,12 +94,18 @@ pub fn Planner.request_flash(edit self, area: Rect) {
 // Returns the updates to start now, given the panel's temperature. They count as running from here
 // on, so start them all, and call `finish` as each one ends.
 pub fn Planner.plan(edit self, celsius: Int) -> List<Update> {
+  claim never panics
+  claim terminates
+
   if not @may_have_updates() { return [] }
   @has_news = false
 
   climate = Climate.at(celsius)
   var updates = List<Update>()
-  for region in @waiting_regions(climate) {
+  regions = @waiting_regions(climate)
+  for done, region in regions {
+    invariant every k in done..regions.size { @can_start(regions[k].block) }
+
     slot = @slots.first_free() else break
     updates.push(@start(slot, region.block, climate))
   }
@@ -108,7 +118,20 @@ pub fn Planner.finish(edit self, slot: Size) {
   require @running_area(slot) is not none
 
   area = @slots.release(slot)
-  for i in @frame.tile_indexes(Block.covering(area)) { @states[i].is_busy = false }
+  covered = @frame.tile_indexes(Block.covering(area))
+  for done, i in covered {
+    invariant every k, state in @states {
+      state
+        == if covered[..done].has(k) {
+          TileState { ..(old @states)[k], is_busy: false }
+        } else {
+          (old @states)[k]
+        }
+    }
+
+    @states[i].is_busy = false
+  }
+
   @has_news = true
 }
 
@@ -131,25 +154,46 @@ pub fn Planner.is_idle(self) -> Bool {
 // The rectangles that could start now. The longest wait comes first, so that an animation can't
 // keep a slot to itself.
 fn Planner.waiting_regions(self, climate: Climate) -> List<Region> {
-  columns = @frame.columns()
-  var tiles = List<Region>()
-  for i, state in @states {
-    if state.change is :unchanged or state.is_busy { continue }
-    block = Block.of_tile(i % columns, i / columns)
-    tiles.push(Region { block, change: state.change, wear: state.wear, since: state.since })
-  }
+  claim are_apart(result) and every region in result { @can_start(region.block) }
+
+  var tiles = @ready_tiles()
 
   // The limit counts busy slots too. Squeezing distant changes into the last free slot would wear
   // and block everything between them, to save a short wait.
-  busy = @slots.areas.filter_map(area => area.map(Block.covering))
-  regions = merge.merge(edit tiles, busy, @slots.areas.size, region => {
+  regions = merge.merge(edit tiles, @slots.blocks(), @slots.areas.size, region => {
     choose(region.change, region.wear, climate, @allowance).base_time
   })
 
   regions.sorted_by(region => region.since)
 }
 
+// The tiles that have a change waiting, and aren't being driven.
+fn Planner.ready_tiles(self) -> List<Region> {
+  claim every tile in result { tile.block.is_one_tile() and @can_start(tile.block) }
+
+  var tiles = List<Region>()
+  for i, state in @states {
+    invariant every tile in tiles { tile.block.is_one_tile() and @can_start(tile.block) }
+
+    if state.change is :unchanged or state.is_busy { continue }
+    block = @frame.block_at(i)
+    tiles.push(Region { block, change: state.change, wear: state.wear, since: state.since })
+  }
+
+  tiles
+}
+
+spec fn Planner.can_start(self, block: Block) -> Bool {
+  @frame.has_block(block) and @slots.are_clear_of(block)
+}
+
 fn Planner.start(edit self, slot: Size, block: Block, climate: Climate) -> Update {
+  proved require slot < @slots.areas.size, @slots.areas[slot] is none, @can_start(block)
+  claim result.slot == slot and Block.covering(result.area) == block
+  claim @slots.areas == (old @slots.areas).with_item_at(slot, result.area)
+  claim @frame.width == old @frame.width and @frame.height == old @frame.height
+  claim never panics
+
   covered = @frame.tile_indexes(block)
   waveform = @waveform_for(covered, climate)
   update = Update { slot, area: @frame.area_of(block), waveform }
@@ -158,6 +202,9 @@ fn Planner.start(edit self, slot: Size, block: Block, climate: Climate) -> Updat
   @slots.occupy(update)
   for done, i in covered {
     invariant every k in done..covered.size { @states[covered[k]] == (old @states)[covered[k]] }
+    invariant every k, state in @states {
+      state.is_busy == ((old @states)[k].is_busy or covered[..done].has(k))
+    }
 
     TileState { change, wear, .. } = @states[i]
     if change is not :unchanged { @frame.tiles[i] = @wanted.tiles[i] }

@@ -1,5 +1,5 @@
 // The panel's update slots, and which area each one is driving.
-import ./geometry { Rect }
+import ./geometry { Block, Rect, avoids }
 import ./waveform { Waveform }
 
 pub type SlotCount = Size where it >= 1
@@ -20,6 +20,25 @@ pub fn Slots.new(count: SlotCount) -> Slots { Slots { areas: List.filled(count, 
 pub fn Slots.first_free(self) -> Size? { @areas.find_where(area => area is none) }
 
 pub fn Slots.are_all_free(self) -> Bool { @areas.all(area => area is none) }
+
+// The tiles under each running update.
+pub fn Slots.blocks(self) -> List<Block> {
+  claim every block: Block { avoids(block, result) == @are_clear_of(block) }
+
+  @areas.filter_map(area => area.map(Block.covering))
+}
+
+pub spec fn Slots.are_clear_of(self, block: Block) -> Bool {
+  every area in @areas {
+    if area is some(busy) { not Block.covering(busy).overlaps(block) }
+  }
+}
+
+pub spec fn Slots.drive_tile(self, index: Int, columns: Int) -> Bool {
+  any area in @areas {
+    area is some(busy) and Block.covering(busy).has_tile(index, columns)
+  }
+}
 
 // Every update passes through here on its way out, so a mistake in merging can't reach the panel.
 pub fn Slots.occupy(edit self, update: Update) {

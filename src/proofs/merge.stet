@@ -1,0 +1,252 @@
+// Why merging gives a cover. The groups always divide the list of tiles between them, and each box
+// fits its own tiles tightly. So a busy block that a box overlaps has an edge with tiles on both
+// sides, and a cut there leaves two smaller groups.
+
+part of merge
+
+spec fn are_single(tiles: [Region]) -> Bool {
+  every tile in tiles { tile.block.is_one_tile() }
+}
+
+// The box around the tiles that lie between two grid lines.
+spec fn joined(tiles: [Region], axis: Axis, from: Int, to: Int) -> Region? {
+  last = tiles.last() else return none
+  rest = joined(tiles[..tiles.size - 1], axis, from, to)
+  if from <= last.block.start(axis) < to { either(rest, last) } else { rest }
+}
+
+spec fn either(first: Region?, second: Region?) -> Region? {
+  a = first else return second
+  b = second else return first
+  a.join(b)
+}
+
+proof fn joining(tiles: [Region], axis: Axis, from: Int, middle: Int, to: Int) {
+  require from <= middle <= to
+  claim joined(tiles, axis, from, to)
+    == either(joined(tiles, axis, from, middle), joined(tiles, axis, middle, to))
+
+  if tiles.size > 0 { joining(tiles[..tiles.size - 1], axis, from, middle, to) }
+}
+
+// The region covers just the tiles between two grid lines, and lies between them too.
+spec fn Region.fits_between(self, tiles: [Region], axis: Axis, from: Int, to: Int) -> Bool {
+  opaque
+
+  from <= @block.start(axis)
+    and @block.end(axis) <= to
+    and @is_made_of(tiles)
+    and every tile in tiles {
+      if from <= tile.block.start(axis) < to { @covers(tile) }
+    }
+}
+
+proof fn joined_fits(tiles: [Region], axis: Axis, from: Int, to: Int) {
+  require are_single(tiles)
+  claim match joined(tiles, axis, from, to) {
+    some(region) => region.fits_between(tiles, axis, from, to)
+    none => every tile in tiles { not (from <= tile.block.start(axis) < to) }
+  }
+
+  if tiles.size > 0 { joined_fits(tiles[..tiles.size - 1], axis, from, to) }
+}
+
+spec fn Cut.divides(self, tiles: [Region]) -> Bool {
+  opaque
+
+  @before.fits_between(tiles, @axis, 0, @line) and @after.fits_between(tiles, @axis, @line, 8192)
+}
+
+// Any line inside a tight box has tiles on both sides.
+proof fn sides_fit(tiles: [Region], box: Region, axis: Axis, line: Int) {
+  spec start = box.block.start(axis)
+  spec end = box.block.end(axis)
+
+  require box.fits(tiles), are_single(tiles), start <= line < end
+
+  claim (joined(tiles, axis, start, line) is not none) == (start < line)
+  claim if joined(tiles, axis, start, line) is some(before) {
+    before.fits_between(tiles, axis, 0, line)
+  }
+
+  claim joined(tiles, axis, line, end) is some(after)
+    and after.fits_between(tiles, axis, line, 8192)
+
+  joined_fits(tiles, axis, start, line)
+  joined_fits(tiles, axis, line, end)
+}
+
+spec fn has_edge_between(obstacle: Block, axis: Axis, from: Int, to: Int) -> Bool {
+  from < obstacle.start(axis) < to or from < obstacle.end(axis) < to
+}
+
+spec fn has_edge_inside(obstacle: Block, box: Block) -> Bool {
+  not obstacle.contains(box) and obstacle.overlaps(box)
+}
+
+spec fn Group.fits(self, tiles: [Region]) -> Bool {
+  @from < @to <= tiles.size
+    and @region.fits(tiles[@from..@to])
+    and if @cut is some(cut) { cut.divides(tiles[@from..@to]) }
+}
+
+// A split or a box that's done lowers the total of this over the boxes that remain.
+spec fn Group.weight(self) -> Int { max(2 * (@to - @from) - 1, 0) }
+
+spec fn Group.is_apart_from(self, other: Group) -> Bool {
+  (@to <= other.from or other.to <= @from) and not @region.block.overlaps(other.region.block)
+}
+
+spec fn is_partition(groups: [Group], tiles: [Region]) -> Bool {
+  opaque
+
+  (every group in groups { group.fits(tiles) })
+    and (every i, first in groups {
+      every j, second in groups { i == j or first.is_apart_from(second) }
+    })
+    and every k in 0..tiles.size { is_grouped(k, groups) }
+}
+
+spec fn is_grouped(k: Int, groups: [Group]) -> Bool {
+  any group in groups { group.from <= k < group.to }
+}
+
+spec fn lie_within(groups: [Group], outer: [Group]) -> Bool {
+  every group in groups {
+    any other in outer { other.region.block.contains(group.region.block) }
+  }
+}
+
+// Only `from..to` has changed, and only in its order.
+spec fn is_shuffled(before: [Region], after: [Region], from: Int, to: Int) -> Bool {
+  0 <= from <= to <= before.size
+    and after.size == before.size
+    and is_permutation(after, before)
+    and is_permutation(after[from..to], before[from..to])
+    and every k in 0..before.size { from <= k < to or after[k] == before[k] }
+}
+
+proof fn swapping(before: [Region], after: [Region], from: Int, to: Int, i: Int, j: Int) {
+  require is_shuffled(before, after, from, to), from <= i < to, from <= j < to
+  claim is_shuffled(before, after.swapped(i, j), from, to)
+
+  permutation_swapped(after, i, j)
+  permutation_swapped(after[from..to], i - from, j - from)
+  prove after.swapped(i, j)[from..to] == after[from..to].swapped(i - from, j - from)
+}
+
+spec fn is_split(group: Group, halves: [Group], before: [Region], after: [Region]) -> Bool {
+  halves.size == 2
+    and is_shuffled(before, after, group.from, group.to)
+    and halves[0].from == group.from
+    and halves[0].to == halves[1].from
+    and halves[1].to == group.to
+    and halves[0].is_apart_from(halves[1])
+    and every half in halves {
+      half.fits(after) and group.region.block.contains(half.region.block)
+    }
+}
+
+proof fn halving(group: Group, cut: Cut, middle: Int, before: [Region], after: [Region]) {
+  require group.fits(before), are_single(before), cut.divides(before[group.from..group.to])
+  require is_shuffled(before, after, group.from, group.to), group.from <= middle <= group.to
+  require every k in group.from..middle { after[k].block.start(cut.axis) < cut.line }
+  require every k in middle..group.to { after[k].block.start(cut.axis) >= cut.line }
+  claim group.from < middle < group.to
+  claim cut.before.fits(after[group.from..middle]) and cut.after.fits(after[middle..group.to])
+  claim not cut.before.block.overlaps(cut.after.block)
+  claim group.region.block.contains(cut.before.block)
+    and group.region.block.contains(cut.after.block)
+
+  members = before[group.from..group.to]
+  sorted = after[group.from..group.to]
+  permutation_has_same_items(sorted, members)
+  side_fits(cut.before, members, after[group.from..middle], cut.axis, 0, cut.line)
+  side_fits(cut.after, members, after[middle..group.to], cut.axis, cut.line, 8192)
+  stays_inside(cut.before, members, group.region.block)
+  stays_inside(cut.after, members, group.region.block)
+}
+
+proof fn side_fits(
+  region: Region,
+  tiles: [Region],
+  side: [Region],
+  axis: Axis,
+  from: Int,
+  to: Int,
+) {
+  require region.fits_between(tiles, axis, from, to), are_single(tiles)
+  require every tile in side { tiles.has(tile) and from <= tile.block.start(axis) < to }
+  require every tile in tiles {
+    if from <= tile.block.start(axis) < to { side.has(tile) }
+  }
+
+  claim region.fits(side) and side.size > 0
+}
+
+pub proof fn stays_inside(region: Region, tiles: [Region], bounds: Block) {
+  require region.is_made_of(tiles), every tile in tiles { bounds.contains(tile.block) }
+  claim bounds.contains(region.block)
+}
+
+proof fn last_fits(rest: [Group], group: Group, tiles: [Region]) {
+  require is_partition(rest + [group], tiles)
+  claim group.fits(tiles)
+
+  prove (rest + [group])[rest.size] == group
+}
+
+proof fn obstacle_has_edge_inside(group: Group, tiles: [Region], busy: [Block], obstacle: Block) {
+  require group.fits(tiles), are_ready(tiles, busy), busy.has(obstacle)
+  claim not obstacle.contains(group.region.block)
+
+  prove group.region.covers(tiles[group.from..group.to][0])
+}
+
+proof fn reordering(a: [Group], b: [Group], c: [Group], tiles: [Region]) {
+  require is_partition(a + b + c, tiles)
+  claim is_partition(a + c + b, tiles)
+}
+
+proof fn moving_to_end(groups: [Group], at: Int, tiles: [Region]) {
+  require is_partition(groups, tiles), 0 <= at < groups.size
+  claim is_partition(groups.without(at) + [groups[at]], tiles)
+
+  prove groups == groups[..at] + [groups[at]] + groups[at + 1..]
+
+  reordering(groups[..at], [groups[at]], groups[at + 1..], tiles)
+}
+
+proof fn pricing(groups: [Group], at: Int, cut: Cut?, tiles: [Region]) {
+  require is_partition(groups, tiles), 0 <= at < groups.size
+  require Group { ..groups[at], cut }.fits(tiles)
+  claim is_partition(groups.with_item_at(at, Group { ..groups[at], cut }), tiles)
+}
+
+proof fn splitting_last(
+  rest: [Group],
+  group: Group,
+  halves: [Group],
+  before: [Region],
+  after: [Region],
+) {
+  require is_partition(rest + [group], before), is_split(group, halves, before, after)
+  claim is_partition(rest + halves, after)
+
+  prove (rest + [group])[rest.size] == group
+  prove every i, other in rest { other.fits(before) and other.is_apart_from(group) } by {
+    prove (rest + [group])[i] == other
+  }
+
+  prove every other in rest { other.fits(after) } by {
+    prove after[other.from..other.to] == before[other.from..other.to]
+  }
+}
+
+proof fn covers_all(groups: [Group], tiles: [Region], original: [Region], busy: [Block]) {
+  require is_partition(groups, tiles), is_permutation(tiles, original)
+  require every group in groups { avoids(group.region.block, busy) }
+  claim is_cover(groups.map(group => group.region), original, busy)
+
+  permutation_has_same_items(tiles, original)
+}
