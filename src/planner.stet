@@ -34,6 +34,9 @@ pub type Planner {
   claim every i, state in @states {
     if state.change is :unchanged { @frame.tiles[i] == @wanted.tiles[i] }
   }
+  claim every i, state in @states {
+    state.change is :reset or state.change == change_between(@frame.tiles[i], @wanted.tiles[i])
+  }
   claim every area in @slots.areas {
     if area is some(running) { @frame.is_whole_tiles(running) }
   }
@@ -41,6 +44,10 @@ pub type Planner {
   claim every state in @states { state.wear.is_within(@allowance) }
   claim every pub method { @allowance == old @allowance }
   claim every pub method except [submit] { @wanted == old @wanted }
+  // Only the updates that `plan` returns can change the frame, a tile's wear or its need of a
+  // flash.
+  claim every pub method except [plan] { @has_same_ink(old self) }
+  claim every pub method except [plan, finish] { @slots.areas == old @slots.areas }
 
 pub data WrongSize { panel_width: Length, panel_height: Length }
 
@@ -57,6 +64,8 @@ pub fn Planner.new(
   allowance: Allowance = Allowance {},
 ) -> Planner {
   claim result.wanted == old first and result.allowance == allowance
+  claim every state in result.states { state.change is :reset }
+  claim result.slots.areas.size == slots and result.slots.are_all_free()
 
   states = List.filled(first.tiles.size, TileState {})
   Planner { wanted: first, frame: first, allowance, states, slots: Slots(slots) }
@@ -85,15 +94,32 @@ pub fn Planner.submit(edit self, picture: Picture) fails WrongSize {
 // fails, along with `finish`, since nobody knows what its area shows.
 pub fn Planner.request_flash(edit self, area: Rect) {
   require @frame.contains(area)
+  claim every i, state in @states {
+    if Block.covering(area).has_tile(i, @frame.columns()) {
+      state.change is :reset
+    } else {
+      state == (old @states)[i]
+    }
+  }
 
   @requests += 1
-  for i in @frame.tile_indexes(Block.covering(area)) { @states[i].request(:reset, @requests) }
+  covered = @frame.tile_indexes(Block.covering(area))
+  for done, i in covered {
+    invariant every k, state in @states {
+      if covered[..done].has(k) { state.change is :reset } else { state == (old @states)[k] }
+    }
+
+    @states[i].request(:reset, @requests)
+  }
+
   @has_news = true
 }
 
 // Returns the updates to start now, given the panel's temperature. They count as running from here
 // on, so start them all, and call `finish` as each one ends.
 pub fn Planner.plan(edit self, celsius: Int) -> List<Update> {
+  claim @took_slots(old self, result)
+  claim @recorded(old self, result, Climate.at(celsius))
   claim never panics
   claim terminates
 
@@ -105,6 +131,7 @@ pub fn Planner.plan(edit self, celsius: Int) -> List<Update> {
   regions = @waiting_regions(climate)
   for done, region in regions {
     invariant every k in done..regions.size { @can_start(regions[k].block) }
+    invariant @took_slots(old self, updates) and @recorded(old self, updates, climate)
 
     slot = @slots.first_free() else break
     updates.push(@start(slot, region.block, climate))
@@ -116,6 +143,7 @@ pub fn Planner.plan(edit self, celsius: Int) -> List<Update> {
 // Records that a slot's update has been drawn.
 pub fn Planner.finish(edit self, slot: Size) {
   require @running_area(slot) is not none
+  claim @slots.areas == (old @slots.areas).with_item_at(slot, none)
 
   area = @slots.release(slot)
   covered = @frame.tile_indexes(Block.covering(area))
@@ -149,6 +177,67 @@ pub fn Planner.is_idle(self) -> Bool {
   }
 
   @slots.are_all_free() and @states.all(state => state.change is :unchanged)
+}
+
+// The updates have taken slots that were free, one each, and the other slots are as they were. None
+// of them shares a pixel with another, or with one that was running.
+spec fn Planner.took_slots(self, before: Planner, updates: [Update]) -> Bool {
+  @slots.areas.size == before.slots.areas.size
+    and (every update in updates {
+      update.slot < @slots.areas.size
+        and before.slots.areas[update.slot] is none
+        and @slots.areas[update.slot] == update.area
+        and every area in before.slots.areas {
+          if area is some(busy) { not busy.overlaps(update.area) }
+        }
+    })
+    and (every i, first in updates {
+      every j, second in updates {
+        i == j or (first.slot != second.slot and not first.area.overlaps(second.area))
+      }
+    })
+    and every slot, area in @slots.areas {
+      area == before.slots.areas[slot] or any update in updates { update.slot == slot }
+    }
+}
+
+// Each tile under one of the updates has been drawn and charged for it, and the rest are untouched.
+spec fn Planner.recorded(self, before: Planner, updates: [Update], climate: Climate) -> Bool {
+  spec columns = @frame.columns()
+
+  @wanted == before.wanted
+    and @allowance == before.allowance
+    and (every update in updates {
+      every i in 0..@states.size {
+        if update.covers_tile(i, columns) { @drew_tile(before, i, update.waveform, climate) }
+      }
+    })
+    and every i in 0..@states.size {
+      (any update in updates { update.covers_tile(i, columns) })
+        or (@states[i] == before.states[i] and @frame.tiles[i] == before.frame.tiles[i])
+    }
+}
+
+spec fn Planner.drew_tile(
+  self,
+  before: Planner,
+  i: Int,
+  waveform: Waveform,
+  climate: Climate,
+) -> Bool {
+  require 0 <= i < @states.size, before.states.size == @states.size
+
+  is_changed = before.frame.tiles[i] != @wanted.tiles[i]
+  @frame.tiles[i] == @wanted.tiles[i]
+    and @states[i].change is :unchanged
+    and @states[i].wear.follows(before.states[i].wear, waveform, is_changed, climate)
+    and (before.states[i].change is not :reset or waveform is :flash)
+}
+
+spec fn Planner.has_same_ink(self, before: Planner) -> Bool {
+  @frame == before.frame and every i, state in before.states {
+    @states[i].wear == state.wear and (state.change is not :reset or @states[i].change is :reset)
+  }
 }
 
 // The rectangles that could start now. The longest wait comes first, so that an animation can't
@@ -191,7 +280,7 @@ fn Planner.start(edit self, slot: Size, block: Block, climate: Climate) -> Updat
   proved require slot < @slots.areas.size, @slots.areas[slot] is none, @can_start(block)
   claim result.slot == slot and Block.covering(result.area) == block
   claim @slots.areas == (old @slots.areas).with_item_at(slot, result.area)
-  claim @frame.width == old @frame.width and @frame.height == old @frame.height
+  claim @recorded(old self, [result], climate) and @frame.is_whole_tiles(result.area)
   claim never panics
 
   covered = @frame.tile_indexes(block)
@@ -203,7 +292,19 @@ fn Planner.start(edit self, slot: Size, block: Block, climate: Climate) -> Updat
   for done, i in covered {
     invariant every k in done..covered.size { @states[covered[k]] == (old @states)[covered[k]] }
     invariant every k, state in @states {
-      state.is_busy == ((old @states)[k].is_busy or covered[..done].has(k))
+      if covered[..done].has(k) {
+        state.is_busy
+          and state.change is :unchanged
+          and @frame.tiles[k] == @wanted.tiles[k]
+          and state.wear.follows(
+            (old @states)[k].wear,
+            waveform,
+            (old @frame.tiles)[k] != @wanted.tiles[k],
+            climate,
+          )
+      } else {
+        state == (old @states)[k] and @frame.tiles[k] == (old @frame.tiles)[k]
+      }
     }
 
     TileState { change, wear, .. } = @states[i]
@@ -221,10 +322,16 @@ fn Planner.waveform_for(self, covered: [Size], climate: Climate) -> Waveform {
     @states[i].wear_at_stake().can_afford(result, climate, @allowance)
   }
 
+  claim every i in covered {
+    if @states[i].change is :reset { result is :flash }
+  }
+
   var hardest = Change.unchanged, worst = Wear {}
   for done, i in covered {
     invariant every j in covered[..done] {
-      j < @states.size and worst.worst(@states[j].wear_at_stake()) == worst
+      j < @states.size
+        and worst.worst(@states[j].wear_at_stake()) == worst
+        and not @states[j].change.is_harder_than(hardest)
     }
 
     hardest = harder(hardest, @states[i].change)

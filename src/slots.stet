@@ -7,6 +7,10 @@ pub type SlotCount = Size where it >= 1
 // An order to the panel: drive this area with this waveform, in this slot.
 pub data Update { slot: Size, area: Rect, waveform: Waveform }
 
+pub spec fn Update.covers_tile(self, index: Int, columns: Int) -> Bool {
+  Block.covering(@area).has_tile(index, columns)
+}
+
 pub type Slots { pub readonly areas: List<Rect?> }
   // No pixel is being driven by two slots.
   claim every i, first in @areas {

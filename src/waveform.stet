@@ -55,6 +55,19 @@ pub spec fn Wear.is_within(self, allowance: Allowance) -> Bool {
   @quick_updates <= allowance.quick_updates and @ghost <= allowance.ghost
 }
 
+// What an update does to a tile's wear, if the tile's pixels change or if they don't.
+pub spec fn Wear.follows(
+  self,
+  before: Wear,
+  waveform: Waveform,
+  is_changed: Bool,
+  climate: Climate,
+) -> Bool {
+  if waveform is :flash { return @quick_updates == 0 and @ghost == 0 }
+  @quick_updates == before.quick_updates + 1
+    and @ghost == before.ghost + if is_changed { waveform.ghost * climate.sluggishness } else { 0 }
+}
+
 pub fn Wear.worst(self, other: Wear) -> Wear {
   Wear { quick_updates: max(@quick_updates, other.quick_updates), ghost: max(@ghost, other.ghost) }
 }
