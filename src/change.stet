@@ -1,6 +1,9 @@
 // Compares tiles a word at a time, to find how hard each one is to redraw.
+
+part proofs/change
+
 import ./geometry { tile_size }
-import ./picture { Tile, low_bits }
+import ./picture { Tile, level_in, low_bits }
 
 // What has to happen to a tile's pixels, from the easiest to the hardest. Only the pixels that
 // change count, so black text beside a gray icon is still `mono_to_mono`. "Mono" is black or
@@ -14,13 +17,38 @@ pub fn harder(a: Change, b: Change) -> Change {
   if a.is_harder_than(b) { a } else { b }
 }
 
+// Whether a change of this kind may take a pixel from one level to the other.
+pub spec fn Change.allows(self, from: Int, to: Int) -> Bool {
+  from == to or match self {
+    :unchanged => false
+    :mono_to_mono => from is 0 | 15 and to is 0 | 15
+    :to_mono => to is 0 | 15
+    :to_four_grays => to is 0 | 5 | 10 | 15
+    :to_any_gray | :reset => true
+  }
+}
+
+pub spec fn Change.allows_row(self, before: u64, after: u64) -> Bool {
+  opaque
+
+  every x in 0..tile_size { @allows(level_in(before, x), level_in(after, x)) }
+}
+
 pub simd fn change_between(before: Tile, after: Tile) -> Change {
   claim (result is :unchanged) == (before == after)
+  claim result is not :reset and every y in 0..tile_size { result.allows_row(before[y], after[y]) }
 
   if before == after { return :unchanged }
 
   var from_gray: u64 = 0, to_gray: u64 = 0, to_fine_gray: u64 = 0
   for row in 0..tile_size {
+    invariant every y in 0..row {
+      (to_fine_gray != 0 or Change.to_four_grays.allows_row(before[y], after[y]))
+        and (to_gray != 0 or Change.to_mono.allows_row(before[y], after[y]))
+        and (to_gray != 0 or from_gray != 0 or Change.mono_to_mono.allows_row(before[y], after[y]))
+    }
+
+    proof testing_a_row(before[row], after[row])
     changed = nonzero_pixels(before[row] ^ after[row])
     from_gray |= changed & gray_pixels(before[row])
     to_gray |= changed & gray_pixels(after[row])

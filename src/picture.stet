@@ -16,6 +16,12 @@ pub type Tile = [u64; tile_size]
 // The lowest bit of each pixel in a word.
 pub const low_bits: u64 = 0x1111_1111_1111_1111
 
+pub spec fn level_in(word: u64, column: Int) -> Int {
+  require 0 <= column < tile_size
+
+  Int((word >> (60 - 4 * column)) & 15)
+}
+
 // The tiles are in reading order. Where they stick out past the picture's edge their bits are
 // always 0, so two pictures that look the same have the same words.
 pub type Picture {
@@ -44,9 +50,25 @@ pub fn Picture.contains(self, area: Rect) -> Bool {
   area.right() <= @width and area.bottom() <= @height
 }
 
-pub fn Picture.get(self, x: Int, y: Int) -> Level {
+pub spec fn Picture.level_at(self, x: Int, y: Int) -> Int {
   require 0 <= x < @width, 0 <= y < @height
 
+  proof locating(self, x, y)
+
+  level_in(@tiles[@tile_at(x, y)][y % tile_size], x % tile_size)
+}
+
+// The position in `tiles` of the one that has this pixel.
+internal spec fn Picture.tile_at(self, x: Int, y: Int) -> Int {
+  y / tile_size * @columns() + x / tile_size
+}
+
+pub fn Picture.get(self, x: Int, y: Int) -> Level {
+  require 0 <= x < @width, 0 <= y < @height
+  claim result == @level_at(x, y)
+  claim never panics
+
+  proof locating(self, x, y)
   Int((@word(x / tile_size, y) >> shift_of(x)) & 15)
 }
 

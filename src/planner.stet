@@ -1,8 +1,11 @@
 // Keeps track of each tile, and decides which updates to start. It has no clock and does no I/O.
+
+part proofs/planner
+
 import ./change { Change, change_between, harder }
 import ./geometry { Block, Length, Rect }
 import ./merge { Region, are_apart }
-import ./picture { Picture }
+import ./picture { Picture, locating }
 import ./slots { SlotCount, Slots, Update }
 import ./waveform { Allowance, Climate, Waveform, Wear, choose }
 
@@ -120,6 +123,12 @@ pub fn Planner.request_flash(edit self, area: Rect) {
 pub fn Planner.plan(edit self, celsius: Int) -> List<Update> {
   claim @took_slots(old self, result)
   claim @recorded(old self, result, Climate.at(celsius))
+  claim every y in 0..@frame.height {
+    every x in 0..@frame.width { @drew_pixel(old self, result, celsius, x, y) }
+  } by {
+    drawing_pixels(old self, self, result, celsius)
+  }
+
   claim never panics
   claim terminates
 
@@ -231,7 +240,30 @@ spec fn Planner.drew_tile(
   @frame.tiles[i] == @wanted.tiles[i]
     and @states[i].change is :unchanged
     and @states[i].wear.follows(before.states[i].wear, waveform, is_changed, climate)
-    and (before.states[i].change is not :reset or waveform is :flash)
+    and waveform.can_make(before.states[i].change, climate)
+}
+
+// A pixel inside an update now has its wanted level, by a waveform that can take it there at this
+// temperature. Any other pixel is as it was.
+spec fn Planner.drew_pixel(
+  self,
+  before: Planner,
+  updates: [Update],
+  celsius: Int,
+  x: Int,
+  y: Int,
+) -> Bool {
+  require @wanted == before.wanted, 0 <= x < @frame.width, 0 <= y < @frame.height
+
+  from = before.frame.level_at(x, y)
+  to = @frame.level_at(x, y)
+  (to == from or any update in updates { update.area.has(x, y) }) and every update in updates {
+    if update.area.has(x, y) {
+      to == @wanted.level_at(x, y)
+        and update.waveform.can_draw(from, to)
+        and update.waveform.works_at(celsius)
+    }
+  }
 }
 
 spec fn Planner.has_same_ink(self, before: Planner) -> Bool {
@@ -322,9 +354,7 @@ fn Planner.waveform_for(self, covered: [Size], climate: Climate) -> Waveform {
     @states[i].wear_at_stake().can_afford(result, climate, @allowance)
   }
 
-  claim every i in covered {
-    if @states[i].change is :reset { result is :flash }
-  }
+  claim every i in covered { result.can_make(@states[i].change, climate) }
 
   var hardest = Change.unchanged, worst = Wear {}
   for done, i in covered {

@@ -45,6 +45,25 @@ table works_in(waveform: Waveform, climate: Climate) -> Bool {
   _          | _     => true
 }
 
+// This and the next restate README.md's table in levels and degrees, without the two tables above.
+pub spec fn Waveform.can_draw(self, from: Int, to: Int) -> Bool {
+  from == to or match self {
+    :animation => from is 0 | 15 and to is 0 | 15
+    :mono => to is 0 | 15
+    :four_grays => to is 0 | 5 | 10 | 15
+    :all_grays | :flash => true
+  }
+}
+
+pub spec fn Waveform.works_at(self, celsius: Int) -> Bool {
+  self is :flash or celsius >= if self is :animation { 15 } else { 5 }
+}
+
+// Whether the waveform is fit for this change in this climate, however worn the tile is.
+internal fn Waveform.can_make(self, change: Change, climate: Climate) -> Bool {
+  works_in(self, climate) and not change.is_harder_than(hardest_change(self))
+}
+
 // What a tile may go through between flashes. With 0 for either, every update is a flash.
 pub data Allowance { quick_updates: u16 = 16, ghost: u16 = 32 }
 
@@ -113,7 +132,5 @@ fn suits(
   climate: Climate,
   allowance: Allowance,
 ) -> Bool {
-  works_in(waveform, climate)
-    and not change.is_harder_than(hardest_change(waveform))
-    and wear.can_afford(waveform, climate, allowance)
+  waveform.can_make(change, climate) and wear.can_afford(waveform, climate, allowance)
 }

@@ -36,3 +36,20 @@ proof fn skipping(indexes: [Size], block: Block, columns: Int, row: Int, from: I
     prove i / columns == row
   }
 }
+
+// An area of whole tiles has a pixel exactly if it has that pixel's tile.
+internal proof fn locating(picture: Picture, x: Int, y: Int) {
+  spec index = picture.tile_at(x, y)
+  spec columns = picture.columns()
+
+  require 0 <= x < picture.width, 0 <= y < picture.height
+
+  claim 0 <= index < picture.tiles.size
+  claim every area: Rect {
+    if picture.is_whole_tiles(area) {
+      area.has(x, y) == Block.covering(area).has_tile(index, columns)
+    }
+  }
+
+  prove index / columns == y / tile_size and index % columns == x / tile_size
+}
