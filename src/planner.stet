@@ -45,6 +45,10 @@ pub type Planner {
   }
   claim every i, state in @states { state.is_busy == @slots.drive_tile(i, @frame.columns()) }
   claim every state in @states { state.wear.is_within(@allowance) }
+  claim @requests >= 0 and every state in @states { state.since <= @requests }
+  claim @slots.areas.size >= 1
+  claim @has_news or @is_saturated()
+  claim every pub method { @keeps_the_line(old self) }
   claim every pub method { @allowance == old @allowance }
   claim every pub method except [submit] { @wanted == old @wanted }
   // Only the updates that `plan` returns can change the frame, a tile's wear or its need of a
@@ -109,6 +113,17 @@ pub fn Planner.request_flash(edit self, area: Rect) {
   covered = @frame.tile_indexes(Block.covering(area))
   for done, i in covered {
     invariant every k, state in @states {
+      state.since <= @requests
+        and state.is_busy == (old @states)[k].is_busy
+        and state.since
+          == if covered[..done].has(k) and (old @states)[k].change is :unchanged {
+            @requests
+          } else {
+            (old @states)[k].since
+          }
+    }
+
+    invariant every k, state in @states {
       if covered[..done].has(k) { state.change is :reset } else { state == (old @states)[k] }
     }
 
@@ -129,11 +144,17 @@ pub fn Planner.plan(edit self, celsius: Int) -> List<Update> {
     drawing_pixels(old self, self, result, celsius)
   }
 
+  claim @is_saturated() and every update in result { @had_its_turn(old self, update) }
+
+  // So the panel is idle one round after the updates that were running have ended.
+  claim if (old self).slots.are_all_free() {
+    every state in @states { state.change is :unchanged }
+  }
+
   claim never panics
   claim terminates
 
   if not @may_have_updates() { return [] }
-  @has_news = false
 
   climate = Climate.at(celsius)
   var updates = List<Update>()
@@ -142,10 +163,16 @@ pub fn Planner.plan(edit self, celsius: Int) -> List<Update> {
     invariant every k in done..regions.size { @can_start(regions[k].block) }
     invariant @took_slots(old self, updates) and @recorded(old self, updates, climate)
 
+    invariant @has_news and updates.size == done
+    invariant every k, update in updates { Block.covering(update.area) == regions[k].block }
+    invariant @slots.free_count() == (old self).slots.free_count() - done
+
     slot = @slots.first_free() else break
     updates.push(@start(slot, region.block, climate))
   }
 
+  proof taking_turns(old self, self, regions, updates, climate)
+  @has_news = false
   updates
 }
 
@@ -177,13 +204,22 @@ pub fn Planner.slot_count(self) -> Size { @slots.areas.size }
 pub fn Planner.running_area(self, slot: Size) -> Rect? { try @slots.areas.get(slot) }
 
 // If this is false, `plan` would return nothing, so there's no need to read the temperature.
-pub fn Planner.may_have_updates(self) -> Bool { @has_news and @slots.first_free() is not none }
+pub fn Planner.may_have_updates(self) -> Bool {
+  claim result or @is_saturated()
+
+  @has_news and @slots.first_free() is not none
+}
 
 // Whether nothing is running and nothing is left to draw.
 pub fn Planner.is_idle(self) -> Bool {
   claim if result {
     @frame == @wanted and every area in @slots.areas { area is none }
   }
+
+  claim result
+    == (@slots.are_all_free()
+      and @frame == @wanted
+      and every state in @states { state.change is not :reset })
 
   @slots.are_all_free() and @states.all(state => state.change is :unchanged)
 }
@@ -266,6 +302,33 @@ spec fn Planner.drew_pixel(
   }
 }
 
+// There's no free slot, or else nothing that one could draw.
+spec fn Planner.is_saturated(self) -> Bool {
+  (every area in @slots.areas { area is not none })
+    or every state in @states { not state.is_ready() }
+}
+
+// The update draws a change that has waited at least as long as any that's still left out.
+spec fn Planner.had_its_turn(self, before: Planner, update: Update) -> Bool {
+  any i, drawn in before.states {
+    drawn.is_ready() and update.covers_tile(i, @frame.columns()) and every left in @states {
+      if left.is_ready() { drawn.since <= left.since }
+    }
+  }
+}
+
+// A tile that's still waiting keeps its place, and one that begins to wait goes behind all others.
+spec fn Planner.keeps_the_line(self, before: Planner) -> Bool {
+  @states.size == before.states.size and every i, state in @states {
+    state.change is :unchanged
+      or if before.states[i].change is :unchanged {
+        state.since > before.requests
+      } else {
+        state.since == before.states[i].since
+      }
+  }
+}
+
 spec fn Planner.has_same_ink(self, before: Planner) -> Bool {
   @frame == before.frame and every i, state in before.states {
     @states[i].wear == state.wear and (state.change is not :reset or @states[i].change is :reset)
@@ -276,8 +339,11 @@ spec fn Planner.has_same_ink(self, before: Planner) -> Bool {
 // keep a slot to itself.
 fn Planner.waiting_regions(self, climate: Climate) -> List<Region> {
   claim are_apart(result) and every region in result { @can_start(region.block) }
+  claim @is_line_of(result)
+  claim if @slots.are_all_free() { result.size <= @slots.areas.size }
 
   var tiles = @ready_tiles()
+  spec ready = tiles
 
   // The limit counts busy slots too. Squeezing distant changes into the last free slot would wear
   // and block everything between them, to save a short wait.
@@ -285,6 +351,7 @@ fn Planner.waiting_regions(self, climate: Climate) -> List<Region> {
     choose(region.change, region.wear, climate, @allowance).base_time
   })
 
+  proof lining_up(self, ready, regions)
   regions.sorted_by(region => region.since)
 }
 
@@ -292,11 +359,21 @@ fn Planner.waiting_regions(self, climate: Climate) -> List<Region> {
 fn Planner.ready_tiles(self) -> List<Region> {
   claim every tile in result { tile.block.is_one_tile() and @can_start(tile.block) }
 
+  claim every tile in result { @is_waiting_in(tile) }
+  claim every i, state in @states {
+    if state.is_ready() { @has_place_in(i, result) }
+  }
+
   var tiles = List<Region>()
   for i, state in @states {
+    invariant every tile in tiles { @is_waiting_in(tile) }
+    invariant every k in 0..i {
+      if @states[k].is_ready() { @has_place_in(k, tiles) }
+    }
+
     invariant every tile in tiles { tile.block.is_one_tile() and @can_start(tile.block) }
 
-    if state.change is :unchanged or state.is_busy { continue }
+    if not state.is_ready() { continue }
     block = @frame.block_at(i)
     tiles.push(Region { block, change: state.change, wear: state.wear, since: state.since })
   }
@@ -311,6 +388,7 @@ spec fn Planner.can_start(self, block: Block) -> Bool {
 fn Planner.start(edit self, slot: Size, block: Block, climate: Climate) -> Update {
   proved require slot < @slots.areas.size, @slots.areas[slot] is none, @can_start(block)
   claim result.slot == slot and Block.covering(result.area) == block
+  proved require @has_news
   claim @slots.areas == (old @slots.areas).with_item_at(slot, result.area)
   claim @recorded(old self, [result], climate) and @frame.is_whole_tiles(result.area)
   claim never panics
@@ -370,6 +448,8 @@ fn Planner.waveform_for(self, covered: [Size], climate: Climate) -> Waveform {
 
   choose(hardest, worst, climate, @allowance)
 }
+
+fn TileState.is_ready(self) -> Bool { @change is not :unchanged and not @is_busy }
 
 // A tile that's already waiting keeps its place in line, and one that needs a flash still does.
 fn TileState.request(edit self, change: Change, number: Int) {

@@ -23,11 +23,14 @@ pub fn Slots.new(count: SlotCount) -> Slots { Slots { areas: List.filled(count, 
 
 pub fn Slots.first_free(self) -> Size? { @areas.find_where(area => area is none) }
 
+pub spec fn Slots.free_count(self) -> Int { @areas.count(area => area is none) }
+
 pub fn Slots.are_all_free(self) -> Bool { @areas.all(area => area is none) }
 
 // The tiles under each running update.
 pub fn Slots.blocks(self) -> List<Block> {
   claim every block: Block { avoids(block, result) == @are_clear_of(block) }
+  claim if @are_all_free() { result.size == 0 }
 
   @areas.filter_map(area => area.map(Block.covering))
 }

@@ -38,3 +38,65 @@ proof fn drawing_a_pixel(
   prove change.allows_row(before.frame.tiles[i][y % 16], before.wanted.tiles[i][y % 16])
   prove change.allows(before.frame.level_at(x, y), before.wanted.level_at(x, y))
 }
+
+// A tile in the region has been ready for just as long as the region says.
+spec fn Planner.is_waiting_in(self, region: Region) -> Bool {
+  any i, state in @states {
+    state.is_ready() and region.block.has_tile(i, @frame.columns()) and state.since == region.since
+  }
+}
+
+// One of the regions has this tile, and has waited at least as long.
+spec fn Planner.has_place_in(self, i: Int, regions: [Region]) -> Bool {
+  require 0 <= i < @states.size
+
+  any region in regions {
+    region.block.has_tile(i, @frame.columns()) and region.since <= @states[i].since
+  }
+}
+
+spec fn Planner.is_line_of(self, regions: [Region]) -> Bool {
+  (every i, region in regions {
+    @is_waiting_in(region) and every j in i..regions.size { region.since <= regions[j].since }
+  })
+    and every i, state in @states {
+      if state.is_ready() { @has_place_in(i, regions) }
+    }
+}
+
+proof fn lining_up(planner: Planner, tiles: [Region], regions: [Region]) {
+  require every tile in tiles { planner.is_waiting_in(tile) }
+  require every i, state in planner.states {
+    if state.is_ready() { planner.has_place_in(i, tiles) }
+  }
+
+  require every region in regions { region.is_made_of(tiles) }
+  require every tile in tiles {
+    any region in regions { region.covers(tile) }
+  }
+
+  claim every region in regions { planner.is_waiting_in(region) }
+  claim every i, state in planner.states {
+    if state.is_ready() { planner.has_place_in(i, regions) }
+  }
+}
+
+// The updates are the front of the line, and it only stopped for want of a slot.
+proof fn taking_turns(
+  before: Planner,
+  after: Planner,
+  regions: [Region],
+  updates: [Update],
+  climate: Climate,
+) {
+  require before.is_line_of(regions),
+    after.recorded(before, updates, climate),
+    updates.size <= regions.size
+  require every k, update in updates { Block.covering(update.area) == regions[k].block }
+  claim every update in updates { after.had_its_turn(before, update) }
+  claim if updates.size == regions.size {
+    every i, state in after.states {
+      state.change is :unchanged or before.states[i].is_busy and state.is_busy
+    }
+  }
+}
