@@ -55,6 +55,39 @@ PanelError is Shown {
 // Collects the updates that have ended, and starts those that can. Call it every few milliseconds
 // while the planner isn't idle. A failure loses nothing: later calls redraw what's in doubt.
 pub fn drive(edit planner: Planner) fails PanelError uses Panel {
+  claim planner.wanted == old planner.wanted
+  claim before Planner.plan(_, celsius) { last Panel.temperature returned :celsius(celsius) }
+  claim after Planner.plan returned updates { start_all(_, updates) called }
+  claim before start_all(_, updates) { last Planner.plan returned updates }
+  claim start_all.calls.size <= 1
+  claim if succeeds { planner.is_saturated() }
+
+  collect_ended(edit planner)
+  if not planner.may_have_updates() { return }
+  :celsius(celsius) = Panel.temperature() else fail :no_temperature
+  updates = planner.plan(celsius)
+  start_all(edit planner, updates)
+}
+
+fn collect_ended(edit planner: Planner) fails PanelError {
+  // A slot is given up only once the panel has said that its update is over.
+  claim before Planner.finish(current, slot) {
+    last Panel.status(slot) returned :free
+      or (last Panel.status(slot) returned :spoiled
+        and current.running_area(slot) is some(area)
+        and current.will_flash(area))
+  }
+
+  claim every Panel.status(slot) returned answer {
+    answer is not (:free | :spoiled) or planner.running_area(slot) is none
+  }
+
+  claim if succeeds {
+    every slot in 0..planner.slot_count() {
+      planner.running_area(slot) is none or Panel.status(slot) returned :busy
+    }
+  }
+
   for slot in 0..planner.slot_count() {
     area = planner.running_area(slot) else continue
     match Panel.status(slot) {
@@ -66,15 +99,34 @@ pub fn drive(edit planner: Planner) fails PanelError uses Panel {
 
     planner.finish(slot)
   }
+}
 
-  if not planner.may_have_updates() { return }
-  :celsius(celsius) = Panel.temperature() else fail :no_temperature
-  updates = planner.plan(celsius)
+fn start_all(edit planner: Planner, updates: [Update]) fails PanelError {
+  proved require every update in updates { planner.frame.contains(update.area) }
+
+  // The panel gets each update once, with the frame's pixels. What it doesn't confirm is redrawn.
+  claim before Panel.start(update, frame) {
+    updates.get(Panel.start.calls.size) == update and frame == (old planner).frame
+  }
+
+  claim every update in updates {
+    Panel.start(update: update) returned :started or planner.will_flash(update.area)
+  }
+
+  claim if succeeds {
+    identical(planner, old planner) and Panel.start.calls.size == updates.size
+  }
+
   for i, update in updates {
     if Panel.start(update, planner.frame) is :started { continue }
 
     // This one may be running after all, so each slot stays taken until the panel says it's free.
-    for unconfirmed in updates[i..] { planner.request_flash(unconfirmed.area) }
+    for k in i..updates.size {
+      invariant every j in i..k { planner.will_flash(updates[j].area) }
+
+      planner.request_flash(updates[k].area)
+    }
+
     fail :not_started
   }
 }

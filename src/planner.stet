@@ -224,6 +224,13 @@ pub fn Planner.is_idle(self) -> Bool {
   @slots.are_all_free() and @states.all(state => state.change is :unchanged)
 }
 
+// Whether every tile that the area touches will get a flash before anything else.
+pub spec fn Planner.will_flash(self, area: Rect) -> Bool {
+  every i, state in @states {
+    if Block.covering(area).has_tile(i, @frame.columns()) { state.change is :reset }
+  }
+}
+
 // The updates have taken slots that were free, one each, and the other slots are as they were. None
 // of them shares a pixel with another, or with one that was running.
 spec fn Planner.took_slots(self, before: Planner, updates: [Update]) -> Bool {
@@ -303,7 +310,7 @@ spec fn Planner.drew_pixel(
 }
 
 // There's no free slot, or else nothing that one could draw.
-spec fn Planner.is_saturated(self) -> Bool {
+pub spec fn Planner.is_saturated(self) -> Bool {
   (every area in @slots.areas { area is not none })
     or every state in @states { not state.is_ready() }
 }
