@@ -2,6 +2,10 @@
 
 pub module
 
+// A panic or an endless loop would stop the device, so each guard and loop has to be proved.
+must only panic explicitly
+must terminate
+
 import ./src/geometry
 import ./src/picture
 import ./src/planner as planning

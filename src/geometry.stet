@@ -52,6 +52,8 @@ pub fn Block.covering(area: Rect) -> Block {
 }
 
 pub fn Block.of_tile(column: GridLine, row: GridLine) -> Block {
+  require column < 8192, row < 8192
+
   Block { left: column, top: row, right: column + 1, bottom: row + 1 }
 }
 

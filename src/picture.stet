@@ -165,7 +165,12 @@ internal fn Picture.block_at(self, index: Size) -> Block {
   Block.of_tile(index % @columns(), index / @columns())
 }
 
-fn Picture.tile_index(self, column: Int, row: Int) -> Int { row * @columns() + column }
+fn Picture.tile_index(self, column: Size, row: Size) -> Int {
+  require column < @columns(), row < @height.ceil_div(tile_size)
+  claim 0 <= result < @tiles.size
+
+  row * @columns() + column
+}
 
 // The positions in `tiles` of a block's tiles, each once.
 internal fn Picture.tile_indexes(self, block: Block) -> List<Size> {
@@ -209,6 +214,8 @@ fn Picture.word(self, column: Size, y: Size) -> edit u64 {
 
 // The word's worth of pixels that starts at (x, y), which may lie across two tiles.
 fn Picture.word_from(self, x: Size, y: Size) -> u64 {
+  require x < @width, y < @height
+
   column = x / tile_size
   shift = 4 * (x % tile_size)
   first = @word(column, y) <<% shift
@@ -217,6 +224,8 @@ fn Picture.word_from(self, x: Size, y: Size) -> u64 {
 }
 
 fn Picture.paint(edit self, column: Size, y: Size, mask: u64, level: Level) {
+  require column < @columns(), y < @height
+
   edit word = @word(column, y)
   word = (word & ~mask) | ((low_bits * u64(level)) & mask)
 }

@@ -57,7 +57,7 @@ pub fn Slots.occupy(edit self, update: Update) {
 
 // Frees a slot, and returns the area that it was driving.
 pub fn Slots.release(edit self, slot: Size) -> Rect {
-  require slot < @areas.size
+  require slot < @areas.size, @areas[slot] is not none
 
-  @areas[slot].take() else panic("the slot isn't running")
+  @areas[slot].take() else never
 }

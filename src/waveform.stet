@@ -99,7 +99,10 @@ pub fn Wear.can_afford(self, waveform: Waveform, climate: Climate, allowance: Al
 
 // A quick update counts against every tile that it covers, but only ghosts those that change.
 pub fn Wear.after(self, waveform: Waveform, change: Change, climate: Climate) -> Wear {
+  proved require waveform is :flash or @quick_updates < u16.max_value()
+  proved require change is :unchanged or @ghost + waveform.ghost_in(climate) <= u16.max_value()
   claim result.quick_updates == if waveform is :flash { 0 } else { @quick_updates + 1 }
+  claim never panics
 
   if not waveform.is_quick() { return Wear {} }
   added = if change is :unchanged { 0 } else { waveform.ghost_in(climate) }
