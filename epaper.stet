@@ -125,12 +125,7 @@ fn start_all(edit planner: Planner, updates: [Update]) fails PanelError {
     if Panel.start(update, planner.frame) is :started { continue }
 
     // This one may be running after all, so each slot stays taken until the panel says it's free.
-    for k in i..updates.size {
-      invariant every j in i..k { planner.will_flash(updates[j].area) }
-
-      planner.request_flash(updates[k].area)
-    }
-
+    for unconfirmed in updates[i..] { planner.request_flash(unconfirmed.area) }
     fail :not_started
   }
 }

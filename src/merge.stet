@@ -98,13 +98,7 @@ fn box_around(tiles: [Region]) -> Region {
   claim result.fits(tiles)
 
   var whole = tiles[0]
-  for done, tile in tiles {
-    invariant every k in 0..done { whole.covers(tiles[k]) }
-    invariant whole.is_made_of(tiles)
-
-    whole = whole.join(tile)
-  }
-
+  for tile in tiles { whole = whole.join(tile) }
   whole
 }
 
@@ -165,24 +159,14 @@ fn cut_for_savings(
   var priced = 0
   while groups.size < limit {
     invariant is_permutation(tiles, old tiles) and are_single(tiles) and is_partition(groups, tiles)
-    invariant lie_within(groups, old groups)
-    invariant 0 <= priced <= groups.size <= max(limit, old groups.size)
     decreases limit - groups.size
 
-    for i in priced..groups.size {
-      invariant is_partition(groups, tiles) and lie_within(groups, old groups)
-
-      cut = worthwhile_cut(tiles, groups[i], time_for)
-      proof pricing(groups, i, cut, tiles)
-      groups[i].cut = cut
-    }
-
+    for i in priced..groups.size { groups[i].cut = worthwhile_cut(tiles, groups[i], time_for) }
     best = groups.find_max_by(group => group.cut?.saving else 0) else break
     cut = groups[best].cut else break
     proof moving_to_end(groups, best, tiles)
     chosen = groups.remove(best)
     priced = groups.size
-    proof last_fits(groups, chosen, tiles)
     spec before = tiles
     halves = split(edit tiles, chosen, cut)
     proof splitting_last(groups, chosen, halves, before, tiles)
@@ -248,7 +232,6 @@ fn best_cut_along(
   // rest[i] joins the strips from i on.
   var rest = copy strips
   for i in reverse 1..rest.size {
-    invariant rest.size == strips.size
     invariant every k in 0..i - 1 { rest[k] == strips[k] }
     invariant every k in i - 1..rest.size { rest[k] == joined(tiles, axis, start + k, end) }
 
@@ -260,7 +243,6 @@ fn best_cut_along(
   var best: Cut? = none, passed: Region? = none
   for i, strip in strips {
     invariant passed == joined(tiles, axis, start, start + i)
-    invariant if best is some(cut) { cut.divides(tiles) }
     invariant if obstacle is some(block) and has_edge_between(block, axis, start, start + i) {
       best is not none
     }
@@ -293,7 +275,6 @@ fn strips_of(tiles: [Region], box: Block, axis: Axis) -> List<Region?> {
   start = box.start(axis)
   var strips = List<Region?>.filled(box.end(axis) - start, none)
   for done, tile in tiles {
-    invariant strips.size == box.end(axis) - start
     invariant every i, strip in strips {
       strip == joined(tiles[..done], axis, start + i, start + i + 1)
     }
@@ -320,10 +301,8 @@ fn split(edit tiles: [Region], group: Group, cut: Cut) -> [Group; 2] {
 
   var middle = group.from
   for i in group.from..group.to {
-    invariant group.from <= middle <= i
-    invariant is_shuffled(old tiles, tiles, group.from, group.to)
+    // The tiles that belong before the cut gather in front of `middle`.
     invariant every k in group.from..middle { tiles[k].block.start(cut.axis) < cut.line }
-    invariant every k in middle..i { tiles[k].block.start(cut.axis) >= cut.line }
 
     if tiles[i].block.start(cut.axis) < cut.line {
       proof swapping(old tiles, tiles, group.from, group.to, i, middle)

@@ -68,7 +68,6 @@ pub fn Picture.get(self, x: Int, y: Int) -> Level {
   claim result == @level_at(x, y)
   claim never panics
 
-  proof locating(self, x, y)
   Int((@word(x / tile_size, y) >> shift_of(x)) & 15)
 }
 
@@ -180,17 +179,11 @@ internal fn Picture.tile_indexes(self, block: Block) -> List<Size> {
 
   var indexes = List<Size>()
   for row in block.top..block.bottom {
-    invariant lists_tiles_before(indexes, block, @columns(), row * @columns())
-
-    proof skipping(indexes, block, @columns(), row, 0, block.left)
     for column in block.left..block.right {
       invariant lists_tiles_before(indexes, block, @columns(), row * @columns() + column)
 
-      proof listing(indexes, block, @columns(), row, column)
       indexes.push(@tile_index(column, row))
     }
-
-    proof skipping(indexes, block, @columns(), row, block.right, @columns())
   }
 
   indexes

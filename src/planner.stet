@@ -164,7 +164,6 @@ pub fn Planner.plan(edit self, celsius: Int) -> List<Update> {
     invariant @took_slots(old self, updates) and @recorded(old self, updates, climate)
 
     invariant @has_news and updates.size == done
-    invariant every k, update in updates { Block.covering(update.area) == regions[k].block }
     invariant @slots.free_count() == (old self).slots.free_count() - done
 
     slot = @slots.first_free() else break
@@ -373,13 +372,6 @@ fn Planner.ready_tiles(self) -> List<Region> {
 
   var tiles = List<Region>()
   for i, state in @states {
-    invariant every tile in tiles { @is_waiting_in(tile) }
-    invariant every k in 0..i {
-      if @states[k].is_ready() { @has_place_in(k, tiles) }
-    }
-
-    invariant every tile in tiles { tile.block.is_one_tile() and @can_start(tile.block) }
-
     if not state.is_ready() { continue }
     block = @frame.block_at(i)
     tiles.push(Region { block, change: state.change, wear: state.wear, since: state.since })

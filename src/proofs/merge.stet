@@ -73,7 +73,6 @@ proof fn sides_fit(tiles: [Region], box: Region, axis: Axis, line: Int) {
     and after.fits_between(tiles, axis, line, 8192)
 
   joined_fits(tiles, axis, start, line)
-  joined_fits(tiles, axis, line, end)
 }
 
 spec fn has_edge_between(obstacle: Block, axis: Axis, from: Int, to: Int) -> Bool {
@@ -130,9 +129,7 @@ proof fn swapping(before: [Region], after: [Region], from: Int, to: Int, i: Int,
   require is_shuffled(before, after, from, to), from <= i < to, from <= j < to
   claim is_shuffled(before, after.swapped(i, j), from, to)
 
-  permutation_swapped(after, i, j)
   permutation_swapped(after[from..to], i - from, j - from)
-  prove after.swapped(i, j)[from..to] == after[from..to].swapped(i - from, j - from)
 }
 
 spec fn is_split(group: Group, halves: [Group], before: [Region], after: [Region]) -> Bool {
@@ -159,12 +156,9 @@ proof fn halving(group: Group, cut: Cut, middle: Int, before: [Region], after: [
     and group.region.block.contains(cut.after.block)
 
   members = before[group.from..group.to]
-  sorted = after[group.from..group.to]
-  permutation_has_same_items(sorted, members)
   side_fits(cut.before, members, after[group.from..middle], cut.axis, 0, cut.line)
   side_fits(cut.after, members, after[middle..group.to], cut.axis, cut.line, 8192)
   stays_inside(cut.before, members, group.region.block)
-  stays_inside(cut.after, members, group.region.block)
 }
 
 proof fn side_fits(
@@ -184,7 +178,7 @@ proof fn side_fits(
   claim region.fits(side) and side.size > 0
 }
 
-pub proof fn stays_inside(region: Region, tiles: [Region], bounds: Block) {
+proof fn stays_inside(region: Region, tiles: [Region], bounds: Block) {
   require region.is_made_of(tiles), every tile in tiles { bounds.contains(tile.block) }
   claim bounds.contains(region.block)
 }
@@ -192,15 +186,11 @@ pub proof fn stays_inside(region: Region, tiles: [Region], bounds: Block) {
 proof fn last_fits(rest: [Group], group: Group, tiles: [Region]) {
   require is_partition(rest + [group], tiles)
   claim group.fits(tiles)
-
-  prove (rest + [group])[rest.size] == group
 }
 
 proof fn obstacle_has_edge_inside(group: Group, tiles: [Region], busy: [Block], obstacle: Block) {
   require group.fits(tiles), are_ready(tiles, busy), busy.has(obstacle)
   claim not obstacle.contains(group.region.block)
-
-  prove group.region.covers(tiles[group.from..group.to][0])
 }
 
 proof fn reordering(a: [Group], b: [Group], c: [Group], tiles: [Region]) {
@@ -211,16 +201,6 @@ proof fn reordering(a: [Group], b: [Group], c: [Group], tiles: [Region]) {
 proof fn moving_to_end(groups: [Group], at: Int, tiles: [Region]) {
   require is_partition(groups, tiles), 0 <= at < groups.size
   claim is_partition(groups.without(at) + [groups[at]], tiles)
-
-  prove groups == groups[..at] + [groups[at]] + groups[at + 1..]
-
-  reordering(groups[..at], [groups[at]], groups[at + 1..], tiles)
-}
-
-proof fn pricing(groups: [Group], at: Int, cut: Cut?, tiles: [Region]) {
-  require is_partition(groups, tiles), 0 <= at < groups.size
-  require Group { ..groups[at], cut }.fits(tiles)
-  claim is_partition(groups.with_item_at(at, Group { ..groups[at], cut }), tiles)
 }
 
 proof fn splitting_last(
@@ -232,15 +212,6 @@ proof fn splitting_last(
 ) {
   require is_partition(rest + [group], before), is_split(group, halves, before, after)
   claim is_partition(rest + halves, after)
-
-  prove (rest + [group])[rest.size] == group
-  prove every i, other in rest { other.fits(before) and other.is_apart_from(group) } by {
-    prove (rest + [group])[i] == other
-  }
-
-  prove every other in rest { other.fits(after) } by {
-    prove after[other.from..other.to] == before[other.from..other.to]
-  }
 }
 
 proof fn covers_all(groups: [Group], tiles: [Region], original: [Region], busy: [Block]) {

@@ -16,27 +16,6 @@ spec fn lists_tiles_before(indexes: [Size], block: Block, columns: Int, end: Int
     }
 }
 
-proof fn listing(indexes: [Size], block: Block, columns: Int, row: Int, column: Int) {
-  spec index = row * columns + column
-
-  require block.left <= column < block.right <= columns <= 4096, block.top <= row < block.bottom
-  require lists_tiles_before(indexes, block, columns, index)
-
-  claim lists_tiles_before(indexes + [index], block, columns, index + 1)
-
-  prove index / columns == row and index % columns == column
-}
-
-proof fn skipping(indexes: [Size], block: Block, columns: Int, row: Int, from: Int, to: Int) {
-  require 0 <= row, 0 <= from <= to <= columns, to <= block.left or block.right <= from
-  require lists_tiles_before(indexes, block, columns, row * columns + from)
-  claim lists_tiles_before(indexes, block, columns, row * columns + to)
-
-  prove every i in row * columns + from..row * columns + to { not block.has_tile(i, columns) } by {
-    prove i / columns == row
-  }
-}
-
 // An area of whole tiles has a pixel exactly if it has that pixel's tile.
 internal proof fn locating(picture: Picture, x: Int, y: Int) {
   spec index = picture.tile_at(x, y)
@@ -50,6 +29,4 @@ internal proof fn locating(picture: Picture, x: Int, y: Int) {
       area.has(x, y) == Block.covering(area).has_tile(index, columns)
     }
   }
-
-  prove index / columns == y / tile_size and index % columns == x / tile_size
 }

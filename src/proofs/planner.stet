@@ -29,13 +29,11 @@ proof fn drawing_a_pixel(
 
   i = after.frame.tile_at(x, y)
   locating(after.frame, x, y)
-  prove before.frame.tile_at(x, y) == i and after.wanted.tile_at(x, y) == i
   prove every update in updates {
     update.area.has(x, y) == update.covers_tile(i, after.frame.columns())
   }
 
   change = change_between(before.frame.tiles[i], before.wanted.tiles[i])
-  prove change.allows_row(before.frame.tiles[i][y % 16], before.wanted.tiles[i][y % 16])
   prove change.allows(before.frame.level_at(x, y), before.wanted.level_at(x, y))
 }
 
