@@ -60,11 +60,28 @@ PanelError is Shown {
 // while the planner isn't idle. A failure loses nothing: later calls redraw what's in doubt.
 pub fn drive(edit planner: Planner) fails PanelError uses Panel {
   claim planner.wanted == old planner.wanted
+
+  // A slot is given up only once the panel has said that its update is over.
+  claim before Planner.finish(current, slot) {
+    last Panel.status(slot) returned :free
+      or (last Panel.status(slot) returned :spoiled
+        and current.running_area(slot) is some(area)
+        and current.will_flash(area))
+  }
+
+  // The panel gets only what was just planned for its temperature, and gets it once.
   claim before Planner.plan(_, celsius) { last Panel.temperature returned :celsius(celsius) }
   claim after Planner.plan returned updates { start_all(_, updates) called }
-  claim before start_all(_, updates) { last Planner.plan returned updates }
-  claim start_all.calls.size <= 1
-  claim if succeeds { planner.is_saturated() }
+  claim before Panel.start(update, _) {
+    last Planner.plan returned updates and updates.get(Panel.start.calls.size) == update
+  }
+
+  // It starts all that it can, unless the panel gives a bad answer.
+  claim if succeeds { collect_ended returned _ and planner.is_saturated() }
+  claim fails
+    == (collect_ended failed _
+      or start_all failed _
+      or (last Panel.temperature returned answer and answer is not :celsius(_)))
 
   collect_ended(edit planner)
   if not planner.may_have_updates() { return }
@@ -74,14 +91,9 @@ pub fn drive(edit planner: Planner) fails PanelError uses Panel {
 }
 
 fn collect_ended(edit planner: Planner) fails PanelError {
-  // A slot is given up only once the panel has said that its update is over.
-  claim before Planner.finish(current, slot) {
-    last Panel.status(slot) returned :free
-      or (last Panel.status(slot) returned :spoiled
-        and current.running_area(slot) is some(area)
-        and current.will_flash(area))
-  }
+  claim fails == (last Panel.status(_) returned answer and answer is not (:free | :busy | :spoiled))
 
+  // Each running slot is asked about, and none is kept once its update is over.
   claim every Panel.status(slot) returned answer {
     answer is not (:free | :spoiled) or planner.running_area(slot) is none
   }
@@ -117,6 +129,7 @@ fn start_all(edit planner: Planner, updates: [Update]) fails PanelError {
     Panel.start(update: update) returned :started or planner.will_flash(update.area)
   }
 
+  claim fails == (last Panel.start(_, _) returned answer and answer is not :started)
   claim if succeeds {
     identical(planner, old planner) and Panel.start.calls.size == updates.size
   }
