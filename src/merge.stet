@@ -31,13 +31,14 @@ pub spec fn Region.covers(self, tile: Region) -> Bool {
   @block.contains(tile.block) and @since <= tile.since
 }
 
-// It covers all these tiles, each of its edges touches one, and one has waited as long as it says.
+// It covers all these tiles, with nothing to spare.
 pub spec fn Region.fits(self, tiles: [Region]) -> Bool {
   opaque
 
   (every tile in tiles { @covers(tile) }) and @is_made_of(tiles)
 }
 
+// Each of its edges touches one of these tiles, and one inside it has waited as long as it says.
 pub spec fn Region.is_made_of(self, tiles: [Region]) -> Bool {
   (any tile in tiles { @covers(tile) and tile.block.left == @block.left })
     and (any tile in tiles { @covers(tile) and tile.block.top == @block.top })

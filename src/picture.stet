@@ -16,6 +16,7 @@ pub type Tile = [u64; tile_size]
 // The lowest bit of each pixel in a word.
 pub const low_bits: u64 = 0x1111_1111_1111_1111
 
+// The level of the pixel at this position in a word.
 pub spec fn level_in(word: u64, column: Int) -> Int {
   require 0 <= column < tile_size
 

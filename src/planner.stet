@@ -1,6 +1,6 @@
 // Keeps track of each tile, and decides which updates to start. It has no clock and does no I/O.
 
-part proofs/planner
+part planner_rules, proofs/planner
 
 import ./change { Change, change_between, harder }
 import ./geometry { Block, Length, Rect }
@@ -40,19 +40,19 @@ pub type Planner {
   claim every i, state in @states {
     state.change is :reset or state.change == change_between(@frame.tiles[i], @wanted.tiles[i])
   }
+  // A tile is busy exactly while a slot is driving it.
   claim every area in @slots.areas {
     if area is some(running) { @frame.is_whole_tiles(running) }
   }
   claim every i, state in @states { state.is_busy == @slots.drive_tile(i, @frame.columns()) }
   claim every state in @states { state.wear.is_within(@allowance) }
+  // No change loses its place in line, or is overlooked for want of news.
   claim @requests >= 0 and every state in @states { state.since <= @requests }
-  claim @slots.areas.size >= 1
-  claim @has_news or @is_saturated()
   claim every pub method { @keeps_the_line(old self) }
+  claim @slots.areas.size >= 1 and (@has_news or @is_saturated())
+  // Each kind of record is changed by only the methods that are named here.
   claim every pub method { @allowance == old @allowance }
   claim every pub method except [submit] { @wanted == old @wanted }
-  // Only the updates that `plan` returns can change the frame, a tile's wear or its need of a
-  // flash.
   claim every pub method except [plan] { @has_same_ink(old self) }
   claim every pub method except [plan, finish] { @slots.areas == old @slots.areas }
 
@@ -112,19 +112,10 @@ pub fn Planner.request_flash(edit self, area: Rect) {
   @requests += 1
   covered = @frame.tile_indexes(Block.covering(area))
   for done, i in covered {
-    invariant every k, state in @states {
-      state.since <= @requests
-        and state.is_busy == (old @states)[k].is_busy
-        and state.since
-          == if covered[..done].has(k) and (old @states)[k].change is :unchanged {
-            @requests
-          } else {
-            (old @states)[k].since
-          }
-    }
-
-    invariant every k, state in @states {
-      if covered[..done].has(k) { state.change is :reset } else { state == (old @states)[k] }
+    invariant every k, was in old @states {
+      since = if was.change is :unchanged { @requests } else { was.since }
+      @states[k]
+        == if covered[..done].has(k) { TileState { ..was, change: :reset, since } } else { was }
     }
 
     @states[i].request(:reset, @requests)
@@ -136,6 +127,7 @@ pub fn Planner.request_flash(edit self, area: Rect) {
 // Returns the updates to start now, given the panel's temperature. They count as running from here
 // on, so start them all, and call `finish` as each one ends.
 pub fn Planner.plan(edit self, celsius: Int) -> List<Update> {
+  // The records follow the updates exactly: in the slots, in each tile and in each pixel.
   claim @took_slots(old self, result)
   claim @recorded(old self, result, Climate.at(celsius))
   claim every y in 0..@frame.height {
@@ -144,9 +136,10 @@ pub fn Planner.plan(edit self, celsius: Int) -> List<Update> {
     drawing_pixels(old self, self, result, celsius)
   }
 
+  // No slot is wasted, and the longest wait goes first.
   claim @is_saturated() and every update in result { @had_its_turn(old self, update) }
 
-  // So the panel is idle one round after the updates that were running have ended.
+  // If nothing was running, one round of updates draws all that's left.
   claim if (old self).slots.are_all_free() {
     every state in @states { state.change is :unchanged }
   }
@@ -162,7 +155,6 @@ pub fn Planner.plan(edit self, celsius: Int) -> List<Update> {
   for done, region in regions {
     invariant every k in done..regions.size { @can_start(regions[k].block) }
     invariant @took_slots(old self, updates) and @recorded(old self, updates, climate)
-
     invariant @has_news and updates.size == done
     invariant @slots.free_count() == (old self).slots.free_count() - done
 
@@ -183,13 +175,8 @@ pub fn Planner.finish(edit self, slot: Size) {
   area = @slots.release(slot)
   covered = @frame.tile_indexes(Block.covering(area))
   for done, i in covered {
-    invariant every k, state in @states {
-      state
-        == if covered[..done].has(k) {
-          TileState { ..(old @states)[k], is_busy: false }
-        } else {
-          (old @states)[k]
-        }
+    invariant every k, was in old @states {
+      @states[k] == if covered[..done].has(k) { TileState { ..was, is_busy: false } } else { was }
     }
 
     @states[i].is_busy = false
@@ -223,124 +210,6 @@ pub fn Planner.is_idle(self) -> Bool {
   @slots.are_all_free() and @states.all(state => state.change is :unchanged)
 }
 
-// Whether every tile that the area touches will get a flash before anything else.
-pub spec fn Planner.will_flash(self, area: Rect) -> Bool {
-  every i, state in @states {
-    if Block.covering(area).has_tile(i, @frame.columns()) { state.change is :reset }
-  }
-}
-
-// The updates have taken slots that were free, one each, and the other slots are as they were. None
-// of them shares a pixel with another, or with one that was running.
-spec fn Planner.took_slots(self, before: Planner, updates: [Update]) -> Bool {
-  @slots.areas.size == before.slots.areas.size
-    and (every update in updates {
-      update.slot < @slots.areas.size
-        and before.slots.areas[update.slot] is none
-        and @slots.areas[update.slot] == update.area
-        and every area in before.slots.areas {
-          if area is some(busy) { not busy.overlaps(update.area) }
-        }
-    })
-    and (every i, first in updates {
-      every j, second in updates {
-        i == j or (first.slot != second.slot and not first.area.overlaps(second.area))
-      }
-    })
-    and every slot, area in @slots.areas {
-      area == before.slots.areas[slot] or any update in updates { update.slot == slot }
-    }
-}
-
-// Each tile under one of the updates has been drawn and charged for it, and the rest are untouched.
-spec fn Planner.recorded(self, before: Planner, updates: [Update], climate: Climate) -> Bool {
-  spec columns = @frame.columns()
-
-  @wanted == before.wanted
-    and @allowance == before.allowance
-    and (every update in updates {
-      every i in 0..@states.size {
-        if update.covers_tile(i, columns) { @drew_tile(before, i, update.waveform, climate) }
-      }
-    })
-    and every i in 0..@states.size {
-      (any update in updates { update.covers_tile(i, columns) })
-        or (@states[i] == before.states[i] and @frame.tiles[i] == before.frame.tiles[i])
-    }
-}
-
-spec fn Planner.drew_tile(
-  self,
-  before: Planner,
-  i: Int,
-  waveform: Waveform,
-  climate: Climate,
-) -> Bool {
-  require 0 <= i < @states.size, before.states.size == @states.size
-
-  is_changed = before.frame.tiles[i] != @wanted.tiles[i]
-  @frame.tiles[i] == @wanted.tiles[i]
-    and @states[i].change is :unchanged
-    and @states[i].wear.follows(before.states[i].wear, waveform, is_changed, climate)
-    and waveform.can_make(before.states[i].change, climate)
-}
-
-// A pixel inside an update now has its wanted level, by a waveform that can take it there at this
-// temperature. Any other pixel is as it was.
-spec fn Planner.drew_pixel(
-  self,
-  before: Planner,
-  updates: [Update],
-  celsius: Int,
-  x: Int,
-  y: Int,
-) -> Bool {
-  require @wanted == before.wanted, 0 <= x < @frame.width, 0 <= y < @frame.height
-
-  from = before.frame.level_at(x, y)
-  to = @frame.level_at(x, y)
-  (to == from or any update in updates { update.area.has(x, y) }) and every update in updates {
-    if update.area.has(x, y) {
-      to == @wanted.level_at(x, y)
-        and update.waveform.can_draw(from, to)
-        and update.waveform.works_at(celsius)
-    }
-  }
-}
-
-// There's no free slot, or else nothing that one could draw.
-pub spec fn Planner.is_saturated(self) -> Bool {
-  (every area in @slots.areas { area is not none })
-    or every state in @states { not state.is_ready() }
-}
-
-// The update draws a change that has waited at least as long as any that's still left out.
-spec fn Planner.had_its_turn(self, before: Planner, update: Update) -> Bool {
-  any i, drawn in before.states {
-    drawn.is_ready() and update.covers_tile(i, @frame.columns()) and every left in @states {
-      if left.is_ready() { drawn.since <= left.since }
-    }
-  }
-}
-
-// A tile that's still waiting keeps its place, and one that begins to wait goes behind all others.
-spec fn Planner.keeps_the_line(self, before: Planner) -> Bool {
-  @states.size == before.states.size and every i, state in @states {
-    state.change is :unchanged
-      or if before.states[i].change is :unchanged {
-        state.since > before.requests
-      } else {
-        state.since == before.states[i].since
-      }
-  }
-}
-
-spec fn Planner.has_same_ink(self, before: Planner) -> Bool {
-  @frame == before.frame and every i, state in before.states {
-    @states[i].wear == state.wear and (state.change is not :reset or @states[i].change is :reset)
-  }
-}
-
 // The rectangles that could start now. The longest wait comes first, so that an animation can't
 // keep a slot to itself.
 fn Planner.waiting_regions(self, climate: Climate) -> List<Region> {
@@ -364,7 +233,6 @@ fn Planner.waiting_regions(self, climate: Climate) -> List<Region> {
 // The tiles that have a change waiting, and aren't being driven.
 fn Planner.ready_tiles(self) -> List<Region> {
   claim every tile in result { tile.block.is_one_tile() and @can_start(tile.block) }
-
   claim every tile in result { @is_waiting_in(tile) }
   claim every i, state in @states {
     if state.is_ready() { @has_place_in(i, result) }
@@ -380,14 +248,10 @@ fn Planner.ready_tiles(self) -> List<Region> {
   tiles
 }
 
-spec fn Planner.can_start(self, block: Block) -> Bool {
-  @frame.has_block(block) and @slots.are_clear_of(block)
-}
-
 fn Planner.start(edit self, slot: Size, block: Block, climate: Climate) -> Update {
   proved require slot < @slots.areas.size, @slots.areas[slot] is none, @can_start(block)
-  claim result.slot == slot and Block.covering(result.area) == block
   proved require @has_news
+  claim result.slot == slot and Block.covering(result.area) == block
   claim @slots.areas == (old @slots.areas).with_item_at(slot, result.area)
   claim @recorded(old self, [result], climate) and @frame.is_whole_tiles(result.area)
   claim never panics

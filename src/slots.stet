@@ -47,7 +47,7 @@ pub spec fn Slots.drive_tile(self, index: Int, columns: Int) -> Bool {
   }
 }
 
-// Every update passes through here on its way out, so a mistake in merging can't reach the panel.
+// Every update passes through here on its way out, and `plan` is proved to meet these terms.
 pub fn Slots.occupy(edit self, update: Update) {
   require update.slot < @areas.size, @areas[update.slot] is none
   require not @areas.any(area => area is some(busy) and busy.overlaps(update.area))
