@@ -88,3 +88,16 @@ test "regions hold every tile once, fit them tightly and avoid busy blocks" (see
     expect inside.map(tile => tile.since).min() == region.since
   }
 }
+
+// The gap has to be four tiles and an eighth of the whole.
+test "a cut is made only if it saves enough" {
+  (side, gap) = each((5, 6), (12, 8))
+  (left, right) = ("t".repeat(side), ".".repeat(gap - 1) + "t".repeat(side))
+  expect merged("{left}.{right}", 4).has('B')
+  expect not merged("{left}t{right}", 4).has('B')
+}
+
+test "the last slot goes to the cut that saves the most" {
+  expect merged("t......t............t........t", 3) == "AAAAAAAA............B........C"
+  expect merged("t........t............t......t", 3) == "A........B............CCCCCCCC"
+}

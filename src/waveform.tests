@@ -43,3 +43,9 @@ test "the largest allowance runs out before a count can overflow" {
   wear = each(Wear { quick_updates: 65_535 }, Wear { ghost: 65_535 })
   expect choose(:mono_to_mono, wear, :warm, allowance) == :flash
 }
+
+test "times are README's, doubled below 15 degrees and tripled below 5" {
+  (celsius, factor) = each((15, 1), (14, 2), (5, 2), (4, 3))
+  times = Waveform.all.map(waveform => waveform.time(Climate.at(celsius)).ms())
+  expect times == [120, 260, 300, 450, 800].map(ms => ms * factor)
+}
