@@ -165,7 +165,6 @@ fn cut_for_savings(
     for i in priced..groups.size { groups[i].cut = worthwhile_cut(tiles, groups[i], time_for) }
     best = groups.find_max_by(group => group.cut?.saving else 0) else break
     cut = groups[best].cut else break
-    proof moving_to_end(groups, best, tiles)
     chosen = groups.remove(best)
     priced = groups.size
     spec before = tiles

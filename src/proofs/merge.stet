@@ -128,8 +128,6 @@ spec fn is_shuffled(before: [Region], after: [Region], from: Int, to: Int) -> Bo
 proof fn swapping(before: [Region], after: [Region], from: Int, to: Int, i: Int, j: Int) {
   require is_shuffled(before, after, from, to), from <= i < to, from <= j < to
   claim is_shuffled(before, after.swapped(i, j), from, to)
-
-  permutation_swapped(after[from..to], i - from, j - from)
 }
 
 spec fn is_split(group: Group, halves: [Group], before: [Region], after: [Region]) -> Bool {
@@ -196,11 +194,6 @@ proof fn obstacle_has_edge_inside(group: Group, tiles: [Region], busy: [Block], 
 proof fn reordering(a: [Group], b: [Group], c: [Group], tiles: [Region]) {
   require is_partition(a + b + c, tiles)
   claim is_partition(a + c + b, tiles)
-}
-
-proof fn moving_to_end(groups: [Group], at: Int, tiles: [Region]) {
-  require is_partition(groups, tiles), 0 <= at < groups.size
-  claim is_partition(groups.without(at) + [groups[at]], tiles)
 }
 
 proof fn splitting_last(
