@@ -18,5 +18,6 @@
 - A worn tile isn't flashed until an update covers it or a flash is requested. Its whole rectangle then flashes.
 - Changes share a rectangle unless cutting it in two saves an eighth of its area times its drive time, and a few tiles more. So changes scattered all over the panel become one update.
 - Changes are merged into at most as many rectangles as there are slots, unless it takes more to get around running updates. The one that has waited longest starts first.
+- A requested flash waits its turn like any other change. A tile that's changed again while it waits keeps its place.
 - If an update is spoiled or its start isn't confirmed, its area is drawn again with a flash. After an unconfirmed start, so are those of the updates that were to start after it.
 - No temperature is refused. Keeping a panel within its rated range is up to the caller.

@@ -67,17 +67,51 @@ tile changes. Planning takes 0.01 ms for a dot, and 0.5 ms for every tile.
 
 ## What's proved, checked and tested
 
-Proved:
-- An idle planner's frame, which is its record of the panel, is exactly the last picture submitted.
-- A picture is refused only if it's the wrong size, and then nothing changes.
-- No tile's recorded quick updates or ghost points ever exceed the allowance.
+Proved of the planner, for any size, number of slots and order of calls:
+- **The picture.** An idle planner's frame is exactly the last picture submitted, and a picture is
+  refused only if it's the wrong size. The frame changes only inside the updates that `plan`
+  returns, where it takes the wanted levels. A tile's first update is a flash, and so is its next
+  after a `request_flash`.
+- **No overlap.** Each update takes a free slot, and shares no pixel with another that's starting or
+  running. Only `finish` frees a slot.
+- **The allowance.** Each quick update adds one to the count of every tile that it covers, and adds
+  its ghost points to those that it changes. Only a flash clears either, and neither ever exceeds
+  the allowance.
+- **The waveform.** It can take each of its pixels from the frame's old level to the new one, and it
+  isn't too cold for it.
+- **Taking turns.** `plan` leaves no slot free while a change could start. Each update draws a
+  change that has waited at least as long as any that's passed over, and a newer request goes behind
+  them all. If nothing is running, one round of updates draws all that's left.
+- **No crash or hang.** `plan` never panics, and every loop ends. No index, sum or inner check can
+  fail in the planner, the pictures or `drive`, apart from a count of requests that lasts for 2^63
+  calls.
 
-Checked on every update: its slot is free, and it overlaps no running update. A mistake there would
-panic before it reached the panel.
+Proved of `drive`, whatever the panel answers:
+- It plans for the temperature that was just read, and sends those updates once each, in order, with
+  the frame's pixels. It fails only if the panel gives a bad answer.
+- It gives up a slot only when the panel says that the update is over. An area whose update was
+  spoiled, unconfirmed or never sent is marked for a flash.
 
-Only tested, mostly in random sessions with faults against the simulated panel:
-- The planner's records match the panel: its pixels, and the quick updates that really covered them.
-- Each rectangle's waveform suits its gray levels and the temperature.
-- Merging covers every change and avoids busy areas.
-- Every change gets its turn, and the panel goes idle.
-- Drawing and packing pictures.
+Where the proofs stop:
+- They're about what the panel is told. They take it that the panel draws what it confirms, and
+  reports its slots truly. Without `drive`, it's up to you to start each update and call `finish`.
+- Each is about one call. That a change is drawn in the end also needs updates to end, and someone
+  to keep calling. That's tested in whole sessions.
+- Running out of memory isn't covered.
+
+Checked at run time, with a panic if you get it wrong: a pixel or an area that you pass is inside
+the picture, and a slot that you `finish` is running.
+
+Only tested:
+- That the simulated panel ends up showing the picture, in random sessions with faults.
+- That a rectangle gets the quickest waveform it may, and the table's times and ghost points. A
+  separate ledger judges waveforms and wear, in sessions with up to 128 slots and 65,535 pixels on a
+  side.
+- Where changes are cut apart to save time.
+- Drawing and packing pictures, which includes the bytes that `frame.packed` gives you to send.
+- The simulated panel itself. It panics on purpose if an update breaks its rules.
+
+`stet add` reports one `panic`, nine unproved guards and one loop. Two of the guards are on the
+count of requests, and the rest and the `panic` are in the simulated panel. The loop is proved to
+end, which `stet prove deps` confirms. Your first `stet prove` or release takes about ten seconds
+longer, since it repeats some of the package's proofs.
