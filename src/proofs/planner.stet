@@ -97,4 +97,16 @@ proof fn taking_turns(
       state.change is :unchanged or before.states[i].is_busy and state.is_busy
     }
   }
+
+  // A tile that's still ready is in a region that didn't start, which stands behind all that did.
+  prove every i, left in after.states {
+    if left.is_ready() {
+      before.states[i] == left and every k in 0..updates.size { regions[k].since <= left.since }
+    }
+  }
+
+  // And each region that started has a tile that has waited as long as it says.
+  prove every k, update in updates { after.had_its_turn(before, update) } by {
+    prove before.is_waiting_in(regions[k])
+  }
 }
