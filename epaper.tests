@@ -65,6 +65,15 @@ test "a slot whose status is unknown stays taken" {
   expect settle(edit planner, edit panel) == [:animation, :animation]
 }
 
+test "a new planner waits for an update that the one before it left running" {
+  var (planner, panel) = two_dots()
+  with Panel = edit panel { drive(edit planner) }
+  panel.spoil(each(0, 1))
+
+  planner = Planner(planner.wanted, 2)
+  expect settle(edit planner, edit panel) == [:animation, :flash]
+}
+
 test "failures say what went wrong" {
   expect "{PanelError.not_started}" == "the panel didn't confirm an update"
   expect "{WrongSize { panel_width: 8, panel_height: 6 }}"
