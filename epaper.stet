@@ -69,6 +69,13 @@ pub fn drive(edit planner: Planner) fails PanelError uses Panel {
         and current.will_flash(area))
   }
 
+  // A new planner starts nothing until the panel has said that every slot is at rest.
+  claim before Panel.start(_, _) {
+    if (old planner).knows_nothing() {
+      every slot in 0..(old planner).slot_count() { has_ended(slot) }
+    }
+  }
+
   // The panel gets only what was just planned for its temperature, and gets it once.
   claim before Planner.plan(_, celsius) { last Panel.temperature returned :celsius(celsius) }
   claim after Planner.plan returned updates { start_all(_, updates) called }
@@ -88,6 +95,11 @@ pub fn drive(edit planner: Planner) fails PanelError uses Panel {
   :celsius(celsius) = Panel.temperature() else fail :no_temperature
   updates = planner.plan(celsius)
   start_all(edit planner, updates)
+}
+
+// Whether the panel has said that this slot's update is over.
+spec fn has_ended(slot: Int) -> Bool {
+  any Panel.status(asked) returned answer { asked == slot and answer is :free | :spoiled }
 }
 
 fn collect_ended(edit planner: Planner) fails PanelError {

@@ -55,6 +55,9 @@ pub type Planner {
   claim every pub method except [submit] { @wanted == old @wanted }
   claim every pub method except [plan] { @has_same_ink(old self) }
   claim every pub method except [plan, finish] { @slots.areas == old @slots.areas }
+  claim every pub method except [plan] {
+    if (old self).knows_nothing() { @knows_nothing() }
+  }
 
 pub data WrongSize { panel_width: Length, panel_height: Length }
 
@@ -73,6 +76,7 @@ pub fn Planner.new(
   claim result.wanted == old first and result.allowance == allowance
   claim every state in result.states { state.change is :reset }
   claim result.slots.areas.size == slots and result.slots.are_all_free()
+  claim result.knows_nothing()
 
   states = List.filled(first.tiles.size, TileState {})
   Planner { wanted: first, frame: first, allowance, states, slots: Slots(slots) }
@@ -188,6 +192,11 @@ pub fn Planner.finish(edit self, slot: Size) {
 pub fn Planner.slot_count(self) -> Size { @slots.areas.size }
 
 pub fn Planner.running_area(self, slot: Size) -> Rect? { try @slots.areas.get(slot) }
+
+// Whether it's running no update and has to flash every tile, as it is until its first plan.
+pub fn Planner.knows_nothing(self) -> Bool {
+  @slots.are_all_free() and @states.all(state => state.change is :reset)
+}
 
 // If this is false, `plan` would return nothing, so there's no need to read the temperature.
 pub fn Planner.may_have_updates(self) -> Bool {

@@ -49,6 +49,12 @@ fn Session.spoil(edit self, slot: Size) {
   if @panel.spoil(slot) is some(update) { @ledger.doubt(update.area) }
 }
 
+// The program starts again, while the panel carries on with whatever it was doing.
+fn Session.restart(edit self) {
+  @planner = Planner(@page, @planner.slot_count(), @planner.allowance)
+  @ledger.doubt(@page.bounds())
+}
+
 // Most marks are small and black or white, so that slots run side by side and tiles wear out.
 fn Session.scribble(edit self, edit rng: Rng) {
   for _ in 0..=rng.below(4) {
@@ -60,7 +66,7 @@ fn Session.scribble(edit self, edit rng: Rng) {
   @planner.submit(@page)
 }
 
-test "the rules hold through random pictures, weather and faults" (seed: u32) {
+test "the rules hold through random pictures, weather, faults and restarts" (seed: u32) {
   set_time_limit(120s)
   var rng = random.new(seed)
   allowance = Allowance { quick_updates: u16(rng.below(6)), ghost: u16(rng.below(30)) }
@@ -75,6 +81,7 @@ test "the rules hold through random pictures, weather and faults" (seed: u32) {
       3 => session.run(10ms, :loses_order)
       4 => session.run(10ms, :loses_answer)
       5..=19 => session.scribble(edit rng)
+      20 => session.restart()
       else => session.run(rng.below(500) * 1ms)
     }
   }
