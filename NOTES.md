@@ -12,7 +12,7 @@
 5. Every change gets its turn, however busy the rest of the screen is, and the panel goes idle once I stop submitting.
 
 ## Other rules that a user would notice
-- The first picture is drawn with a flash of the whole panel, since nobody knows what it showed before.
+- The first picture is drawn with a flash of the whole panel, since nobody knows what it showed before. `drive` first waits until the panel reports each of the planner's slots at rest, in case the program has just restarted.
 - A picture's sides are 1 to 65,535 pixels, and needn't be whole tiles. Rectangles are whole tiles, cut off at the panel's edge.
 - A change that's replaced before its update starts is never shown. A running update is never interrupted.
 - A worn tile isn't flashed until an update covers it or a flash is requested. Its whole rectangle then flashes.

@@ -35,7 +35,8 @@ four-bit frame buffer with `Picture.from_packed`. `planner.request_flash(area)` 
 For real hardware, provide the three operations of the `Panel` port in epaper.stet.
 `frame.packed(update.area)` gives the bytes to send. Or do without the port: start each update that
 `planner.plan(celsius)` returns, with pixels from `planner.frame`, and call `planner.finish(slot)`
-when it ends.
+when it ends. After a restart, let the panel finish what it was doing before the first `plan`, as
+`drive` does.
 
 The demo draws ghosts building up and being cleaned:
 
@@ -89,6 +90,7 @@ Proved of the planner, for any size, number of slots and order of calls:
 Proved of `drive`, whatever the panel answers:
 - It plans for the temperature that was just read, and sends those updates once each, in order, with
   the frame's pixels. It fails only if the panel gives a bad answer.
+- With a new planner, it starts nothing until the panel has said that every slot is at rest.
 - It gives up a slot only when the panel says that the update is over. An area whose update was
   spoiled, unconfirmed or never sent is marked for a flash.
 

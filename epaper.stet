@@ -39,7 +39,7 @@ pub port Panel {
   // Loads the update's area from the frame, and starts to drive it. It doesn't wait for the ink.
   start(update: Update, frame: Picture) within 5s -> started | failed
 
-  // A slot is `spoiled` if its last update was cut short.
+  // A slot is `spoiled` if its last update was cut short, and `free` if it has never had one.
   status(slot: Size) within 5s -> free | busy | spoiled | failed
 }
 
@@ -83,15 +83,24 @@ pub fn drive(edit planner: Planner) fails PanelError uses Panel {
     last Planner.plan returned updates and updates.get(Panel.start.calls.size) == update
   }
 
-  // It starts all that it can, unless the panel gives a bad answer.
-  claim if succeeds { collect_ended returned _ and planner.is_saturated() }
+  // It starts all that it can, unless it's waiting for that, or the panel gives a bad answer.
+  claim if succeeds {
+    collect_ended returned _
+      and (planner.is_saturated()
+        or (planner.knows_nothing() and last Panel.status(_) returned :busy))
+  }
+
   claim fails
     == (collect_ended failed _
+      or is_at_rest failed _
       or start_all failed _
       or (last Panel.temperature returned answer and answer is not :celsius(_)))
 
   collect_ended(edit planner)
   if not planner.may_have_updates() { return }
+
+  // After a restart, the panel may still be running an earlier planner's updates.
+  if planner.knows_nothing() and not is_at_rest(planner.slot_count()) { return }
   :celsius(celsius) = Panel.temperature() else fail :no_temperature
   updates = planner.plan(celsius)
   start_all(edit planner, updates)
@@ -103,6 +112,8 @@ spec fn has_ended(slot: Int) -> Bool {
 }
 
 fn collect_ended(edit planner: Planner) fails PanelError {
+  claim planner.slot_count() == (old planner).slot_count()
+  claim if (old planner).knows_nothing() { planner.knows_nothing() }
   claim fails == (last Panel.status(_) returned answer and answer is not (:free | :busy | :spoiled))
 
   // Each running slot is asked about, and none is kept once its update is over.
@@ -127,6 +138,27 @@ fn collect_ended(edit planner: Planner) fails PanelError {
 
     planner.finish(slot)
   }
+}
+
+fn is_at_rest(slot_count: Size) -> Bool fails PanelError {
+  claim fails == (last Panel.status(_) returned answer and answer is not (:free | :busy | :spoiled))
+  claim if succeeds {
+    if result {
+      every slot in 0..slot_count { has_ended(slot) }
+    } else {
+      last Panel.status(_) returned :busy
+    }
+  }
+
+  for slot in 0..slot_count {
+    match Panel.status(slot) {
+      :busy => return false
+      :free | :spoiled => {}
+      :failed | :timed_out | :canceled | :malformed | :cut_short(_) => fail :no_status
+    }
+  }
+
+  true
 }
 
 fn start_all(edit planner: Planner, updates: [Update]) fails PanelError {

@@ -74,6 +74,14 @@ test "a new planner waits for an update that the one before it left running" {
   expect settle(edit planner, edit panel) == [:animation, :flash]
 }
 
+test "a new planner starts nothing while a slot's status is unknown" {
+  var planner = Planner(Picture(160, 4), 2), panel = SimulatedPanel(160, 4, 2)
+  Panel.status.answer_next(each(:failed, :timed_out))
+  with Panel = edit panel { expect drive(edit planner) fails :no_status }
+  expect panel.running() == []
+  expect settle(edit planner, edit panel) == [:flash]
+}
+
 test "failures say what went wrong" {
   expect "{PanelError.not_started}" == "the panel didn't confirm an update"
   expect "{WrongSize { panel_width: 8, panel_height: 6 }}"

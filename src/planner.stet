@@ -67,7 +67,8 @@ WrongSize is Shown {
   }
 }
 
-// A planner for a panel of the same size as `first`, which it draws with a flash.
+// A planner for a panel of the same size as `first`, which it draws with a flash. If you call
+// `plan` yourself, first wait for any updates that an earlier planner left running.
 pub fn Planner.new(
   take first: Picture,
   slots: SlotCount,
