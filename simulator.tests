@@ -81,3 +81,14 @@ test "a spoiled update frees its slot and leaves its area murky" {
   expect panel.spoil(0) == left_half(:mono)
   expect panel.running() == [] and panel.shown().get(0, 0) == 7
 }
+
+test "a quick update counts even if it's spoiled, and a spoiled flash cleans nothing" {
+  var panel = SimulatedPanel(8, 4, 1)
+  panel.draw_left(:flash, white)
+  for waveform in [Waveform.mono, :flash, :mono] {
+    panel.begin(left_half(waveform), Picture(8, 4, black))
+    panel.spoil(0)
+  }
+
+  expect panel.most_quick_updates == 2
+}
