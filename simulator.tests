@@ -1,5 +1,6 @@
+import random
 import ./epaper { black, white }
-import ./src/samples { rect }
+import ./src/samples { random_area, rect }
 
 fn left_half(waveform: Waveform) -> Update { Update { slot: 0, area: rect(0, 0, 4, 4), waveform } }
 
@@ -91,4 +92,29 @@ test "a quick update counts even if it's spoiled, and a spoiled flash cleans not
   }
 
   expect panel.most_quick_updates == 2
+}
+
+test "the count of quick updates is exact, however each update ends" (seed: u32) {
+  var rng = random.new(seed), panel = SimulatedPanel(6, 3, 1)
+  var counts = List.filled(6 * 3, 0), most = 0
+  for _ in 0..20 {
+    picture = Picture(6, 3, rng.below(16))
+    area = random_area(edit rng, picture.bounds())
+    is_quick = rng.chance(0.7)
+    is_spoiled = rng.chance(0.3)
+    panel.begin(
+      Update { slot: 0, area, waveform: if is_quick { :all_grays } else { :flash } },
+      picture,
+    )
+    if is_spoiled { panel.spoil(0) }
+    panel.advance(1s)
+
+    for i in 0..counts.size {
+      if not area.has(i % 6, i / 6) { continue }
+      if is_quick { counts[i] += 1 } else if not is_spoiled { counts[i] = 0 }
+      most = max(most, counts[i])
+    }
+
+    expect panel.most_quick_updates == most
+  }
 }
