@@ -79,6 +79,7 @@ pub fn SimulatedPanel.begin(edit self, update: Update, picture: Picture) {
 
   var levels = List<u8>()
   each_point(update.area, (x, y) => levels.push(u8(picture.get(x, y))))
+  if update.waveform is not :flash { @count_quick_update(update.area) }
   climate = Climate.at(@celsius)
   _ = @spoiled_slots.swap_remove(update.slot)
   @slots[update.slot] = Job { update, levels, climate, time_left: update.waveform.time(climate) }
@@ -132,13 +133,19 @@ pub fn SimulatedPanel.brightness(self, x: Int, y: Int) -> u8 {
 
 fn SimulatedPanel.pixel(self, x: Int, y: Int) -> edit Pixel { @pixels[y * @width + x] }
 
+// A quick update counts from its start, since it wears the ink even if it's cut short.
+fn SimulatedPanel.count_quick_update(edit self, area: Rect) {
+  each_point(area, (x, y) => {
+    @pixel(x, y).quick_updates += 1
+    @most_quick_updates = max(@most_quick_updates, Int(@pixel(x, y).quick_updates))
+  })
+}
+
 fn SimulatedPanel.land(edit self, job: Job) {
   area = job.update.area
   for i, level in job.levels {
     edit pixel = @pixel(area.x + i % area.width, area.y + i / area.width)
     pixel.drive(level, job.update.waveform, job.climate)
-    count = Int(pixel.quick_updates)
-    @most_quick_updates = max(@most_quick_updates, count)
   }
 }
 
@@ -148,7 +155,6 @@ fn Pixel.drive(edit self, level: u8, waveform: Waveform, climate: Climate) {
     return
   }
 
-  @quick_updates += 1
   if level == @level { return }
 
   // The ink stops a little shorter each time, by at most half of black to white.
