@@ -46,7 +46,9 @@ pub SimulatedPanel is Panel {
   }
 
   fn status(self, slot: Size) -> Panel.status {
-    if @slots[slot] is not none { return :busy }
+    job = @slots.get(slot)
+      else panic("the panel has no such slot: give the planner as many as it has")
+    if job is not none { return :busy }
     if @spoiled_slots.has(slot) { :spoiled } else { :free }
   }
 }
@@ -116,7 +118,8 @@ pub fn SimulatedPanel.spoil(edit self, slot: Size) -> ignorable Update? {
 
 pub fn SimulatedPanel.running(self) -> List<Update> { @slots.filter_map(job => job?.update) }
 
-// The level of each pixel. An area keeps its old levels until its update finishes.
+// The level of each pixel. An area keeps its old levels until its update finishes. One that has
+// never been drawn, or was spoiled, is at level 7.
 pub fn SimulatedPanel.shown(self) -> Picture {
   var picture = Picture(@width, @height)
   each_point(picture.bounds(), (x, y) => picture.set(x, y, @pixel(x, y).level))
