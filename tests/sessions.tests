@@ -7,11 +7,18 @@ import ../simulator { SimulatedPanel }
 import ../src/samples { random_area, random_celsius, rect }
 import ./ledger { Ledger }
 
-// A connection that may lose an order to start, or the answer to one.
-type Link = sound | loses_order | loses_answer
+// A connection that may lose an order to start, the answer to one, the temperature or the status of
+// one slot.
+type Link = sound | loses_order | loses_answer | loses_temperature | loses_status(Size)
 
 Link is Panel {
-  forward temperature, status
+  fn temperature(self) -> Panel.temperature {
+    if self is :loses_temperature { :failed } else { Panel.temperature() }
+  }
+
+  fn status(self, slot: Size) -> Panel.status {
+    if self == :loses_status(slot) { :failed } else { Panel.status(slot) }
+  }
 
   fn start(self, update: Update, frame: Picture) -> Panel.start {
     if self is :loses_order { return :failed }
@@ -36,7 +43,13 @@ fn Session.run(edit self, elapsed: Duration, link: Link = :sound) {
   with Panel = edit @panel {
     with Panel = edit @ledger {
       with Panel = link {
-        drive(edit @planner) catch :not_started { expect link is not :sound }
+        drive(edit @planner) catch problem {
+          match problem {
+            :not_started => expect link is :loses_order | :loses_answer
+            :no_temperature => expect link is :loses_temperature
+            :no_status => expect link is :loses_status(_)
+          }
+        }
       }
     }
   }
@@ -82,6 +95,8 @@ test "the rules hold through random pictures, weather, faults and restarts" (see
       4 => session.run(10ms, :loses_answer)
       5..=19 => session.scribble(edit rng)
       20 => session.restart()
+      21 => session.run(10ms, :loses_temperature)
+      22 => session.run(10ms, :loses_status(rng.below(slots)))
       else => session.run(rng.below(500) * 1ms)
     }
   }
