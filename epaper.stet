@@ -59,9 +59,10 @@ PanelError is Shown {
 // Collects the updates that have ended, and starts those that can. Call it every few milliseconds
 // while the planner isn't idle. A failure loses nothing: later calls redraw what's in doubt.
 pub fn drive(edit planner: Planner) fails PanelError uses Panel {
-  claim planner.wanted == old planner.wanted
+  claim planner.wanted == old planner.wanted and planner.allowance == old planner.allowance
 
   // A slot is given up only once the panel has said that its update is over.
+  claim keeps_running(old planner, planner)
   claim before Planner.finish(current, slot) {
     last Panel.status(slot) returned :free
       or (last Panel.status(slot) returned :spoiled
@@ -81,6 +82,16 @@ pub fn drive(edit planner: Planner) fails PanelError uses Panel {
   claim after Planner.plan returned updates { start_all(_, updates) called }
   claim before Panel.start(update, _) {
     last Planner.plan returned updates and updates.get(Panel.start.calls.size) == update
+  }
+
+  // The caller's planner has the pixels that were sent, and holds each update's slot. It redraws
+  // any that wasn't confirmed.
+  claim every Panel.start(_, frame) returned _ { frame == planner.frame }
+  claim after Planner.plan returned updates {
+    every update in updates {
+      planner.running_area(update.slot) == update.area
+        and (Panel.start(update: update) returned :started or planner.will_flash(update.area))
+    }
   }
 
   // It starts all that it can, unless it's waiting for that, or the panel gives a bad answer.
@@ -111,8 +122,17 @@ spec fn has_ended(slot: Int) -> Bool {
   any Panel.status(asked) returned answer { asked == slot and answer is :free | :spoiled }
 }
 
+// Each update that was running still has its slot, unless it has ended.
+spec fn keeps_running(before: Planner, after: Planner) -> Bool {
+  after.slot_count() == before.slot_count() and every slot in 0..before.slot_count() {
+    before.running_area(slot) is none
+      or after.running_area(slot) == before.running_area(slot)
+      or has_ended(slot)
+  }
+}
+
 fn collect_ended(edit planner: Planner) fails PanelError {
-  claim planner.slot_count() == (old planner).slot_count()
+  claim keeps_running(old planner, planner)
   claim if (old planner).knows_nothing() { planner.knows_nothing() }
   claim fails == (last Panel.status(_) returned answer and answer is not (:free | :busy | :spoiled))
 
@@ -173,6 +193,8 @@ fn start_all(edit planner: Planner, updates: [Update]) fails PanelError {
     Panel.start(update: update) returned :started or planner.will_flash(update.area)
   }
 
+  claim planner.frame == (old planner).frame
+  claim every Panel.start(_, frame) returned _ { frame == planner.frame }
   claim fails == (last Panel.start(_, _) returned answer and answer is not :started)
   claim if succeeds {
     identical(planner, old planner) and Panel.start.calls.size == updates.size

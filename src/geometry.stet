@@ -43,6 +43,12 @@ pub data Block { left: GridLine, top: GridLine, right: GridLine, bottom: GridLin
 
 // The tiles that an area touches.
 pub fn Block.covering(area: Rect) -> Block {
+  // The area's first pixel is in its first tile, and its last is in its last.
+  claim 0 <= area.x - result.left * tile_size < tile_size
+  claim 0 <= area.y - result.top * tile_size < tile_size
+  claim 0 <= result.right * tile_size - (area.x + area.width) < tile_size
+  claim 0 <= result.bottom * tile_size - (area.y + area.height) < tile_size
+
   Block {
     left: area.x / tile_size,
     top: area.y / tile_size,

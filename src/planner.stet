@@ -77,7 +77,7 @@ pub fn Planner.new(
   claim result.wanted == old first and result.allowance == allowance
   claim every state in result.states { state.change is :reset }
   claim result.slots.areas.size == slots and result.slots.are_all_free()
-  claim result.knows_nothing()
+  claim result.slot_count() == slots and result.knows_nothing()
 
   states = List.filled(first.tiles.size, TileState {})
   Planner { wanted: first, frame: first, allowance, states, slots: Slots(slots) }
@@ -192,7 +192,11 @@ pub fn Planner.finish(edit self, slot: Size) {
 
 pub fn Planner.slot_count(self) -> Size { @slots.areas.size }
 
-pub fn Planner.running_area(self, slot: Size) -> Rect? { try @slots.areas.get(slot) }
+pub fn Planner.running_area(self, slot: Size) -> Rect? {
+  claim if slot < @slots.areas.size { result == @slots.areas[slot] } else { result is none }
+
+  try @slots.areas.get(slot)
+}
 
 // Whether it's running no update and has to flash every tile, as it is until its first plan.
 pub fn Planner.knows_nothing(self) -> Bool {
