@@ -79,7 +79,9 @@ Proved of the planner, for any size, number of slots and order of calls:
   its ghost points to those that it changes. Only a flash clears either, and neither ever exceeds
   the allowance.
 - **The waveform.** It can take each of its pixels from the frame's old level to the new one, and it
-  isn't too cold for it.
+  isn't too cold for it. Any quicker one is ruled out by a tile of the rectangle: by its levels, its
+  wear, the cold, or a flash that it's due. A tile is due a flash only at first, or after a
+  `request_flash`.
 - **Taking turns.** `plan` leaves no slot free while a change could start. Each update draws a
   change that has waited at least as long as any that's passed over, and a newer request goes behind
   them all. If nothing is running, one round of updates draws all that's left.
@@ -92,7 +94,8 @@ Proved of `drive`, whatever the panel answers:
   the frame's pixels. It fails only if the panel gives a bad answer.
 - With a new planner, it starts nothing until the panel has said that every slot is at rest.
 - It gives up a slot only when the panel says that the update is over. An area whose update was
-  spoiled, unconfirmed or never sent is marked for a flash.
+  spoiled, unconfirmed or never sent is marked for a flash. It asks for no flash unless an update
+  has gone wrong.
 
 Where the proofs stop:
 - They're about what the panel is told. They take it that the panel draws what it confirms, and
@@ -105,10 +108,9 @@ Checked at run time, with a panic if you get it wrong: a pixel or an area that y
 the picture, and a slot that you `finish` is running.
 
 Only tested:
-- That the simulated panel ends up showing the picture, in random sessions with faults.
-- That a rectangle gets the quickest waveform it may, and the table's times and ghost points. A
-  separate ledger judges waveforms and wear, in sessions with up to 128 slots and 65,535 pixels on a
-  side.
+- That the simulated panel ends up showing the picture, in random sessions with faults and restarts.
+- The table's times and ghost points. A separate ledger judges waveforms and wear, in sessions with
+  up to 128 slots and 65,535 pixels on a side.
 - Where changes are cut apart to save time.
 - Drawing and packing pictures, which includes the bytes that `frame.packed` gives you to send.
 - The simulated panel itself. It panics on purpose if an update breaks its rules.

@@ -94,6 +94,12 @@ pub fn drive(edit planner: Planner) fails PanelError uses Panel {
     }
   }
 
+  // It asks for a flash only when an update has gone wrong.
+  claim before Planner.request_flash(current, area) {
+    (last Panel.status(slot) returned :spoiled and current.running_area(slot) == area)
+      or (last Panel.start(_, _) returned answer and answer is not :started)
+  }
+
   // It starts all that it can, unless it's waiting for that, or the panel gives a bad answer.
   claim if succeeds {
     collect_ended returned _

@@ -38,6 +38,13 @@ pub simd fn change_between(before: Tile, after: Tile) -> Change {
   claim (result is :unchanged) == (before == after)
   claim result is not :reset and every y in 0..tile_size { result.allows_row(before[y], after[y]) }
 
+  // No easier kind of change would do.
+  claim every easier: Change {
+    if easier is not :unchanged and result.is_harder_than(easier) {
+      any y in 0..tile_size { not easier.allows_row(before[y], after[y]) }
+    }
+  }
+
   if before == after { return :unchanged }
 
   var from_gray: u64 = 0, to_gray: u64 = 0, to_fine_gray: u64 = 0
@@ -48,6 +55,13 @@ pub simd fn change_between(before: Tile, after: Tile) -> Change {
         and (to_gray != 0 or from_gray != 0 or Change.mono_to_mono.allows_row(before[y], after[y]))
     }
 
+    invariant to_fine_gray == 0
+      or any y in 0..row { not Change.to_four_grays.allows_row(before[y], after[y]) }
+    invariant to_gray == 0 or any y in 0..row { not Change.to_mono.allows_row(before[y], after[y]) }
+    invariant from_gray == 0
+      or any y in 0..row { not Change.mono_to_mono.allows_row(before[y], after[y]) }
+
+    proof finding_a_pixel(before[row], after[row])
     proof testing_a_row(before[row], after[row])
     changed = nonzero_pixels(before[row] ^ after[row])
     from_gray |= changed & gray_pixels(before[row])

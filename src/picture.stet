@@ -175,7 +175,7 @@ fn Picture.tile_index(self, column: Size, row: Size) -> Int {
 // The positions in `tiles` of a block's tiles, each once.
 internal fn Picture.tile_indexes(self, block: Block) -> List<Size> {
   proved require @has_block(block)
-  claim is_rising(result) and every i in result { i < @tiles.size }
+  claim result.size > 0 and is_rising(result) and every i in result { i < @tiles.size }
   claim every i in 0..@tiles.size { result.has(i) == block.has_tile(i, @columns()) }
 
   var indexes = List<Size>()

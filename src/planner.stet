@@ -3,9 +3,9 @@
 part planner_rules, proofs/planner
 
 import ./change { Change, change_between, harder }
-import ./geometry { Block, Length, Rect }
+import ./geometry { Block, Length, Rect, tile_size }
 import ./merge { Region, are_apart }
-import ./picture { Picture, locating }
+import ./picture { Picture, level_in, locating }
 import ./slots { SlotCount, Slots, Update }
 import ./waveform { Allowance, Climate, Waveform, Wear, choose }
 
@@ -55,6 +55,7 @@ pub type Planner {
   claim every pub method except [submit] { @wanted == old @wanted }
   claim every pub method except [plan] { @has_same_ink(old self) }
   claim every pub method except [plan, finish] { @slots.areas == old @slots.areas }
+  claim every pub method except [request_flash] { @needs_no_new_flash(old self) }
   claim every pub method except [plan] {
     if (old self).knows_nothing() { @knows_nothing() }
   }
@@ -141,6 +142,9 @@ pub fn Planner.plan(edit self, celsius: Int) -> List<Update> {
     drawing_pixels(old self, self, result, celsius)
   }
 
+  // Nothing is drawn more slowly than it has to be, so nothing flashes without a reason.
+  claim every update in result { (old self).has_no_quicker(update, celsius) }
+
   // No slot is wasted, and the longest wait goes first.
   claim @is_saturated() and every update in result { @had_its_turn(old self, update) }
 
@@ -160,6 +164,7 @@ pub fn Planner.plan(edit self, celsius: Int) -> List<Update> {
   for done, region in regions {
     invariant every k in done..regions.size { @can_start(regions[k].block) }
     invariant @took_slots(old self, updates) and @recorded(old self, updates, climate)
+    invariant every update in updates { (old self).is_quickest(update, climate) }
     invariant @has_news and updates.size == done
     invariant @slots.free_count() == (old self).slots.free_count() - done
 
@@ -168,6 +173,10 @@ pub fn Planner.plan(edit self, celsius: Int) -> List<Update> {
   }
 
   proof taking_turns(old self, self, regions, updates, climate)
+  prove every update in updates { (old self).has_no_quicker(update, celsius) } by {
+    ruling_out_quicker(old self, update, celsius)
+  }
+
   @has_news = false
   updates
 }
@@ -268,11 +277,14 @@ fn Planner.start(edit self, slot: Size, block: Block, climate: Climate) -> Updat
   claim result.slot == slot and Block.covering(result.area) == block
   claim @slots.areas == (old @slots.areas).with_item_at(slot, result.area)
   claim @recorded(old self, [result], climate) and @frame.is_whole_tiles(result.area)
+  claim (old self).is_quickest(result, climate)
   claim never panics
 
   covered = @frame.tile_indexes(block)
   waveform = @waveform_for(covered, climate)
   update = Update { slot, area: @frame.area_of(block), waveform }
+  prove every i in covered { update.covers_tile(i, @frame.columns()) }
+  prove @is_quickest(update, climate)
 
   // allow(slow-guard): It's one pass over the slots for each update.
   @slots.occupy(update)
@@ -310,6 +322,11 @@ fn Planner.waveform_for(self, covered: [Size], climate: Climate) -> Waveform {
   }
 
   claim every i in covered { result.can_make(@states[i].change, climate) }
+  claim every other: Waveform {
+    if covered.size > 0 and other.base_time < result.base_time {
+      any i in covered { not @states[i].can_take(other, climate, @allowance) }
+    }
+  }
 
   var hardest = Change.unchanged, worst = Wear {}
   for done, i in covered {
@@ -318,6 +335,12 @@ fn Planner.waveform_for(self, covered: [Size], climate: Climate) -> Waveform {
         and worst.worst(@states[j].wear_at_stake()) == worst
         and not @states[j].change.is_harder_than(hardest)
     }
+
+    invariant hardest is :unchanged or any j in covered[..done] { @states[j].change == hardest }
+    invariant worst.quick_updates == 0
+      or any j in covered[..done] { @states[j].wear.quick_updates == worst.quick_updates }
+    invariant worst.ghost == 0
+      or any j in covered[..done] { @states[j].wear_at_stake().ghost == worst.ghost }
 
     hardest = harder(hardest, @states[i].change)
     worst = worst.worst(@states[i].wear_at_stake())

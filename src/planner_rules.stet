@@ -88,6 +88,33 @@ spec fn Planner.drew_pixel(
   }
 }
 
+// Each waveform that's quicker than the update's is ruled out by one of its tiles.
+spec fn Planner.has_no_quicker(self, update: Update, celsius: Int) -> Bool {
+  every other: Waveform {
+    if other.base_time < update.waveform.base_time {
+      any i in 0..@states.size {
+        update.covers_tile(i, @frame.columns()) and not @could_draw(i, other, celsius)
+      }
+    }
+  }
+}
+
+// Whether a quick update could take the tile's pixels to the wanted ones, within the allowance.
+spec fn Planner.could_draw(self, i: Int, waveform: Waveform, celsius: Int) -> Bool {
+  require 0 <= i < @states.size
+
+  TileState { change, wear, .. } = @states[i]
+  (from, to) = (@frame.tiles[i], @wanted.tiles[i])
+  added = Int(waveform.ghost) * Climate.at(celsius).sluggishness
+  change is not :reset
+    and waveform.works_at(celsius)
+    and wear.quick_updates < @allowance.quick_updates
+    and (if from == to { 0 } else { wear.ghost }) + added <= @allowance.ghost
+    and every y in 0..tile_size {
+      every x in 0..tile_size { waveform.can_draw(level_in(from[y], x), level_in(to[y], x)) }
+    }
+}
+
 // There's no free slot, or else nothing that one could draw.
 pub spec fn Planner.is_saturated(self) -> Bool {
   (every area in @slots.areas { area is not none })
@@ -119,6 +146,13 @@ spec fn Planner.keeps_the_line(self, before: Planner) -> Bool {
 spec fn Planner.has_same_ink(self, before: Planner) -> Bool {
   @frame == before.frame and every i, state in before.states {
     @states[i].wear == state.wear and (state.change is not :reset or @states[i].change is :reset)
+  }
+}
+
+// A tile has to be flashed only if it already had to be.
+spec fn Planner.needs_no_new_flash(self, before: Planner) -> Bool {
+  @states.size == before.states.size and every i, state in @states {
+    state.change is not :reset or before.states[i].change is :reset
   }
 }
 

@@ -33,3 +33,15 @@ proof fn testing_a_pixel(before: u64, after: u64, x: Int) {
   require 0 <= x < tile_size
   claim is_tested_rightly(before, after, x) by bits
 }
+
+// And why it flags no word that has no such pixel.
+proof fn finding_a_pixel(before: u64, after: u64) {
+  spec changed = nonzero_pixels(before ^ after)
+
+  claim if Change.to_four_grays.allows_row(before, after) {
+    (changed & fine_gray_pixels(after)) == 0
+  }
+
+  claim if Change.to_mono.allows_row(before, after) { (changed & gray_pixels(after)) == 0 }
+  claim if Change.mono_to_mono.allows_row(before, after) { (changed & gray_pixels(before)) == 0 }
+}

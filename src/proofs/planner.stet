@@ -110,3 +110,47 @@ proof fn taking_turns(
     prove before.is_waiting_in(regions[k])
   }
 }
+
+spec fn TileState.can_take(
+  self,
+  waveform: Waveform,
+  climate: Climate,
+  allowance: Allowance,
+) -> Bool {
+  waveform.can_make(@change, climate) and @wear_at_stake().can_afford(waveform, climate, allowance)
+}
+
+// This is `has_no_quicker`, in terms of the tiles' records and not their pixels.
+spec fn Planner.is_quickest(self, update: Update, climate: Climate) -> Bool {
+  every other: Waveform {
+    if other.base_time < update.waveform.base_time {
+      any i, state in @states {
+        update.covers_tile(i, @frame.columns()) and not state.can_take(other, climate, @allowance)
+      }
+    }
+  }
+}
+
+proof fn ruling_out_quicker(planner: Planner, update: Update, celsius: Int) {
+  require planner.is_quickest(update, Climate.at(celsius))
+  claim planner.has_no_quicker(update, celsius)
+
+  prove every other: Waveform {
+    every i, state in planner.states {
+      if other is not :flash and planner.could_draw(i, other, celsius) {
+        state.can_take(other, Climate.at(celsius), planner.allowance)
+      }
+    }
+  } by {
+    taking_a_tile(planner, i, other, celsius)
+  }
+}
+
+proof fn taking_a_tile(planner: Planner, i: Int, waveform: Waveform, celsius: Int) {
+  require 0 <= i < planner.states.size
+  claim if waveform is not :flash and planner.could_draw(i, waveform, celsius) {
+    planner.states[i].can_take(waveform, Climate.at(celsius), planner.allowance)
+  } by {
+    cases waveform
+  }
+}
