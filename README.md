@@ -97,6 +97,10 @@ Proved of `drive`, whatever the panel answers:
   spoiled, unconfirmed or never sent is marked for a flash. It asks for no flash unless an update
   has gone wrong.
 
+Proved of pictures, at any size:
+- A new picture is all one level. `set` and `fill` give just those pixels the level, as `get` reads
+  it.
+
 Where the proofs stop:
 - They're about what the panel is told. They take it that the panel draws what it confirms, and
   reports its slots truly. Without `drive`, it's up to you to start each update and call `finish`.
@@ -112,7 +116,7 @@ Only tested:
 - The table's times and ghost points. A separate ledger judges waveforms and wear, in sessions with
   up to 128 slots and 65,535 pixels on a side.
 - Where changes are cut apart to save time.
-- Drawing and packing pictures, which includes the bytes that `frame.packed` gives you to send.
+- Packing pictures, which includes the bytes that `frame.packed` gives you to send.
 - The simulated panel itself. It panics on purpose if an update breaks its rules.
 
 `stet add` reports one `panic`, nine unproved guards and one loop. Two of the guards are on the

@@ -35,6 +35,11 @@ pub Picture is Equal
 
 // A picture that's all one level.
 pub fn Picture.new(width: Length, height: Length, level: Level = white) -> Picture {
+  claim result.width == width and result.height == height
+  claim every y in 0..height {
+    every x in 0..width { result.level_at(x, y) == level }
+  }
+
   var picture = Picture.all_black(width, height)
   picture.fill(picture.bounds(), level)
   picture
@@ -72,19 +77,36 @@ pub fn Picture.get(self, x: Int, y: Int) -> Level {
   Int((@word(x / tile_size, y) >> shift_of(x)) & 15)
 }
 
+// The area's pixels are at this level, and all the others are as they were.
+pub spec fn Picture.is_painted(self, before: Picture, area: Rect, level: Level) -> Bool {
+  @width == before.width and @height == before.height and every y in 0..@height {
+    every x in 0..@width {
+      @level_at(x, y) == if area.has(x, y) { level } else { before.level_at(x, y) }
+    }
+  }
+}
+
 pub fn Picture.set(edit self, x: Int, y: Int, level: Level) {
   require 0 <= x < @width, 0 <= y < @height
+  claim @is_painted(old self, Rect { x, y, width: 1, height: 1 }, level)
 
+  proof masking_one(x)
   @paint(x / tile_size, y, u64(15) << shift_of(x), level)
 }
 
 pub fn Picture.fill(edit self, area: Rect, level: Level) {
   require @contains(area)
+  claim @is_painted(old self, area, level)
 
   block = Block.covering(area)
   for y in area.y..area.bottom() {
+    invariant @is_painted_up_to(old self, area, level, 0, y)
+
     for column in block.left..block.right {
+      invariant @is_painted_up_to(old self, area, level, column * tile_size, y)
+
       start = column * tile_size
+      proof masking_between(area.x - start, area.right() - start)
       @paint(column, y, first_pixels(area.right() - start) & ~first_pixels(area.x - start), level)
     }
   }
@@ -219,7 +241,19 @@ fn Picture.word_from(self, x: Size, y: Size) -> u64 {
 
 fn Picture.paint(edit self, column: Size, y: Size, mask: u64, level: Level) {
   require column < @columns(), y < @height
+  claim @width == old @width and @height == old @height
+  claim every row in 0..@height {
+    every x in 0..@width {
+      if row != y or x / tile_size != column or level_in(mask, x % tile_size) == 0 {
+        @level_at(x, row) == (old self).level_at(x, row)
+      } else if level_in(mask, x % tile_size) == 15 {
+        @level_at(x, row) == level
+      }
+    }
+  }
 
+  proof blending(@word(column, y), mask, level)
+  proof words_are_apart(self, column, y)
   edit word = @word(column, y)
   word = (word & ~mask) | ((low_bits * u64(level)) & mask)
 }

@@ -30,3 +30,51 @@ internal proof fn locating(picture: Picture, x: Int, y: Int) {
     }
   }
 }
+
+// The area has been filled in reading order, as far as this pixel.
+spec fn Picture.is_painted_up_to(
+  self,
+  before: Picture,
+  area: Rect,
+  level: Level,
+  end_x: Int,
+  end_y: Int,
+) -> Bool {
+  @width == before.width and @height == before.height and every y in 0..@height {
+    every x in 0..@width {
+      is_done = y < end_y or (y == end_y and x < end_x)
+      @level_at(x, y) == if is_done and area.has(x, y) { level } else { before.level_at(x, y) }
+    }
+  }
+}
+
+proof fn words_are_apart(picture: Picture, column: Int, y: Int) {
+  require 0 <= column < picture.columns(), 0 <= y < picture.height
+  claim every row in 0..picture.height {
+    every x in 0..picture.width {
+      (picture.tile_at(x, row) == y / tile_size * picture.columns() + column)
+        == (row / tile_size == y / tile_size and x / tile_size == column)
+    }
+  }
+}
+
+proof fn blending(word: u64, mask: u64, level: Level) {
+  spec blend = (word & ~mask) | ((low_bits * u64(level)) & mask)
+
+  claim every k in 0..tile_size {
+    (level_in(mask, k) != 0 or level_in(blend, k) == level_in(word, k))
+      and (level_in(mask, k) != 15 or level_in(blend, k) == level)
+  } by bits
+}
+
+proof fn masking_one(x: Size) {
+  claim every k in 0..tile_size {
+    level_in(u64(15) << shift_of(x), k) == if k == x % tile_size { 15 } else { 0 }
+  }
+}
+
+proof fn masking_between(from: Int, to: Int) {
+  claim every k in 0..tile_size {
+    level_in(first_pixels(to) & ~first_pixels(from), k) == if from <= k < to { 15 } else { 0 }
+  }
+}
