@@ -100,6 +100,8 @@ Proved of `drive`, whatever the panel answers:
 Proved of pictures, at any size:
 - A new picture is all one level. `set` and `fill` give just those pixels the level, as `get` reads
   it.
+- `packed` gives exactly the area's levels, and `from_packed` reads exactly the buffer's. A buffer is
+  refused only if it's the wrong size.
 
 Where the proofs stop:
 - They're about what the panel is told. They take it that the panel draws what it confirms, and
@@ -116,7 +118,7 @@ Only tested:
 - The table's times and ghost points. A separate ledger judges waveforms and wear, in sessions with
   up to 128 slots and 65,535 pixels on a side.
 - Where changes are cut apart to save time.
-- Packing pictures, which includes the bytes that `frame.packed` gives you to send.
+- That pictures which look the same are equal, whatever their size.
 - The simulated panel itself. It panics on purpose if an update breaks its rules.
 
 `stet add` reports one `panic`, nine unproved guards and one loop. Two of the guards are on the

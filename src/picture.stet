@@ -120,10 +120,25 @@ WrongByteCount is Shown {
   }
 }
 
+// The level of a pixel in a four-bit frame buffer that has `stride` bytes to a row.
+pub spec fn packed_level(bytes: [u8], stride: Int, x: Int, y: Int) -> Int {
+  byte = Int(bytes.get(y * stride + x / 2) else 0)
+  if x % 2 == 0 { byte / 16 } else { byte % 16 }
+}
+
 // Reads the usual four-bit frame buffer: rows from the top, two pixels to a byte, and the left one
 // in the high half. Each row starts on a new byte.
 pub fn Picture.from_packed(width: Length, height: Length, bytes: [u8]) -> Picture
     fails WrongByteCount {
+  claim fails == (bytes.size != width.ceil_div(2) * height)
+  claim if succeeds {
+    result.width == width and result.height == height and every y in 0..height {
+      every x in 0..width {
+        result.level_at(x, y) == packed_level(bytes, width.ceil_div(2), x, y)
+      }
+    }
+  }
+
   stride = width.ceil_div(2)
   if bytes.size != stride * height {
     fail WrongByteCount { expected: stride * height, actual: bytes.size }
@@ -133,8 +148,21 @@ pub fn Picture.from_packed(width: Length, height: Length, bytes: [u8]) -> Pictur
   last = picture.columns() - 1
   last_mask = first_pixels(width - last * tile_size)
   for y in 0..height {
+    invariant picture.width == width and picture.height == height
+    invariant picture.is_unpacked_up_to(bytes, 0, y)
+
     line = bytes[y * stride..(y + 1) * stride]
-    for column in 0..last { picture.word(column, y) = line.load_be64(8 * column) }
+    for column in 0..last {
+      invariant picture.width == width and picture.height == height
+      invariant picture.is_unpacked_up_to(bytes, column * tile_size, y)
+
+      proof loading(line, 8 * column)
+      proof words_are_apart(picture, column, y)
+      picture.word(column, y) = line.load_be64(8 * column)
+    }
+
+    proof loading_the_rest(line[8 * last..], width - last * tile_size)
+    proof words_are_apart(picture, last, y)
     picture.word(last, y) = line[8 * last..].load_le64_padded().swap_bytes() & last_mask
   }
 
@@ -145,6 +173,13 @@ pub fn Picture.from_packed(width: Length, height: Length, bytes: [u8]) -> Pictur
 // four bits of 0.
 pub fn Picture.packed(self, area: Rect) -> List<u8> {
   require @contains(area)
+  claim result.size == area.width.ceil_div(2) * area.height
+  claim every y in 0..area.height {
+    every x in 0..area.width.round_up(2) {
+      packed_level(result, area.width.ceil_div(2), x, y)
+        == if x < area.width { @level_at(area.x + x, area.y + y) } else { 0 }
+    }
+  }
 
   stride = area.width.ceil_div(2)
   size = stride * area.height
@@ -152,9 +187,17 @@ pub fn Picture.packed(self, area: Rect) -> List<u8> {
   // A row's last word may spill into the next row, which then overwrites it.
   var bytes = List.filled(size + 8, u8(0))
   for line in 0..area.height {
-    for done in 0..area.width by tile_size {
+    invariant bytes.size == size + 8 and @is_packed_up_to(area, bytes, 0, line)
+
+    for column in 0..area.width.ceil_div(tile_size) {
+      invariant bytes.size == size + 8 and @is_packed_up_to(area, bytes, column * tile_size, line)
+
+      done = column * tile_size
       word = @word_from(area.x + done, area.y + line) & first_pixels(area.width - done)
+      proof keeping_first(@word_from(area.x + done, area.y + line), area.width - done)
+      spec before = bytes
       bytes.store_be64(line * stride + done / 2, word)
+      proof packing_a_word(self, area, before, bytes, column, line)
     }
   }
 
@@ -231,9 +274,11 @@ fn Picture.word(self, column: Size, y: Size) -> edit u64 {
 // The word's worth of pixels that starts at (x, y), which may lie across two tiles.
 fn Picture.word_from(self, x: Size, y: Size) -> u64 {
   require x < @width, y < @height
+  claim every k in 0..min(tile_size, @width - x) { level_in(result, k) == @level_at(x + k, y) }
 
   column = x / tile_size
   shift = 4 * (x % tile_size)
+  proof splicing(@word(column, y), @word(min(column + 1, @columns() - 1), y), x % tile_size)
   first = @word(column, y) <<% shift
   if shift == 0 or column + 1 == @columns() { return first }
   first | (@word(column + 1, y) >> (64 - shift))

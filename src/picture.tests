@@ -39,7 +39,7 @@ test "a buffer of the wrong size is refused" {
   }
 }
 
-fn packed_level(bytes: [u8], width: Int, x: Int, y: Int) -> Level {
+fn plain_level(bytes: [u8], width: Int, x: Int, y: Int) -> Level {
   byte = Int(bytes[y * width.ceil_div(2) + x / 2])
   if x % 2 == 0 { byte / 16 } else { byte % 16 }
 }
@@ -48,7 +48,7 @@ test "packing and unpacking agree with a pixel at a time" (width: Side, height: 
   var rng = random.new(seed), drawn = Picture(width, height)
   bytes = rng.bytes(width.ceil_div(2) * height)
   for y in 0..height {
-    for x in 0..width { drawn.set(x, y, packed_level(bytes, width, x, y)) }
+    for x in 0..width { drawn.set(x, y, plain_level(bytes, width, x, y)) }
   }
 
   expect Picture.from_packed(width, height, bytes) == drawn
@@ -59,7 +59,16 @@ test "packing and unpacking agree with a pixel at a time" (width: Side, height: 
   for y in 0..area.height {
     for x in 0..area.width.round_up(2) {
       expected = if x < area.width { drawn.get(area.x + x, area.y + y) } else { 0 }
-      expect packed_level(part, area.width, x, y) == expected
+      expect plain_level(part, area.width, x, y) == expected
     }
   }
+}
+
+test "a buffer survives the round trip on a real panel, and on the longest ones" {
+  (width, height) = each((1872, 1404), (65_534, 3), (2, 65_535))
+  var rng = random.new(1)
+  bytes = rng.bytes(width / 2 * height)
+  picture = Picture.from_packed(width, height, bytes)
+  expect picture.get(width - 1, height - 1) == plain_level(bytes, width, width - 1, height - 1)
+  expect picture.packed(picture.bounds()) == bytes
 }

@@ -78,3 +78,108 @@ proof fn masking_between(from: Int, to: Int) {
     level_in(first_pixels(to) & ~first_pixels(from), k) == if from <= k < to { 15 } else { 0 }
   }
 }
+
+spec fn Picture.is_unpacked_up_to(self, bytes: [u8], end_x: Int, end_y: Int) -> Bool {
+  every y in 0..@height {
+    every x in 0..@width {
+      if y < end_y or (y == end_y and x < end_x) {
+        @level_at(x, y) == packed_level(bytes, @width.ceil_div(2), x, y)
+      }
+    }
+  }
+}
+
+spec fn Picture.is_packed_up_to(self, area: Rect, bytes: [u8], end_x: Int, end_y: Int) -> Bool {
+  require @contains(area)
+
+  every y in 0..area.height {
+    every x in 0..area.width.round_up(2) {
+      if y < end_y or (y == end_y and x < end_x) {
+        packed_level(bytes, area.width.ceil_div(2), x, y)
+          == if x < area.width { @level_at(area.x + x, area.y + y) } else { 0 }
+      }
+    }
+  }
+}
+
+spec fn half_of(byte: u8, x: Int) -> Int {
+  if x % 2 == 0 { Int(byte) / 16 } else { Int(byte) % 16 }
+}
+
+proof fn loading(bytes: [u8], at: Int) {
+  require 0 <= at, at + 8 <= bytes.size
+  claim every k in 0..tile_size {
+    level_in(bytes.load_be64(at), k) == half_of(bytes[at + k / 2], k)
+  }
+}
+
+proof fn loading_the_rest(bytes: [u8], count: Int) {
+  spec word = bytes.load_le64_padded()
+
+  require count <= tile_size, count <= 2 * bytes.size, bytes.size <= 8
+
+  claim every k in 0..count {
+    level_in(word.swap_bytes() & first_pixels(count), k) == half_of(bytes[k / 2], k)
+  }
+
+  keeping_first(word.swap_bytes(), count)
+  swapping(word)
+}
+
+proof fn swapping(word: u64) {
+  claim every k in 0..tile_size {
+    level_in(word.swap_bytes(), k) == half_of(u8.wrap(word >> (8 * (k / 2))), k)
+  } by bits
+}
+
+proof fn keeping_first(word: u64, count: Int) {
+  claim every k in 0..tile_size {
+    level_in(word & first_pixels(count), k) == if k < count { level_in(word, k) } else { 0 }
+  }
+}
+
+proof fn splicing(left: u64, right: u64, offset: Int) {
+  spec first = left <<% (4 * offset)
+
+  require 0 <= offset < tile_size
+
+  claim every k in 0..tile_size {
+    k + offset >= tile_size or level_in(first, k) == level_in(left, k + offset)
+  }
+
+  claim offset == 0 or every k in 0..tile_size {
+    level_in(first | (right >> (64 - 4 * offset)), k)
+      == if k + offset < tile_size {
+        level_in(left, k + offset)
+      } else {
+        level_in(right, k + offset - tile_size)
+      }
+  }
+}
+
+proof fn packing_a_word(
+  picture: Picture,
+  area: Rect,
+  before: [u8],
+  after: [u8],
+  column: Int,
+  line: Int,
+) {
+  spec done = column * tile_size
+  spec at = line * area.width.ceil_div(2) + done / 2
+
+  require picture.contains(area), 0 <= done < area.width, 0 <= line < area.height
+  require picture.is_packed_up_to(area, before, done, line)
+  require after.size == before.size,
+    0 <= at,
+    at + 8 <= after.size,
+    every i in 0..at { after[i] == before[i] }
+  require every k in 0..tile_size {
+    level_in(after.load_be64(at), k)
+      == if done + k < area.width { picture.level_at(area.x + done + k, area.y + line) } else { 0 }
+  }
+
+  claim picture.is_packed_up_to(area, after, done + tile_size, line)
+
+  loading(after, at)
+}
