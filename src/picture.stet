@@ -100,8 +100,6 @@ pub fn Picture.fill(edit self, area: Rect, level: Level) {
 
   block = Block.covering(area)
   for y in area.y..area.bottom() {
-    invariant @is_painted_up_to(old self, area, level, 0, y)
-
     for column in block.left..block.right {
       invariant @is_painted_up_to(old self, area, level, column * tile_size, y)
 
@@ -148,12 +146,10 @@ pub fn Picture.from_packed(width: Length, height: Length, bytes: [u8]) -> Pictur
   last = picture.columns() - 1
   last_mask = first_pixels(width - last * tile_size)
   for y in 0..height {
-    invariant picture.width == width and picture.height == height
     invariant picture.is_unpacked_up_to(bytes, 0, y)
 
     line = bytes[y * stride..(y + 1) * stride]
     for column in 0..last {
-      invariant picture.width == width and picture.height == height
       invariant picture.is_unpacked_up_to(bytes, column * tile_size, y)
 
       proof loading(line, 8 * column)
@@ -298,7 +294,6 @@ fn Picture.paint(edit self, column: Size, y: Size, mask: u64, level: Level) {
   }
 
   proof blending(@word(column, y), mask, level)
-  proof words_are_apart(self, column, y)
   edit word = @word(column, y)
   word = (word & ~mask) | ((low_bits * u64(level)) & mask)
 }

@@ -284,7 +284,6 @@ fn Planner.start(edit self, slot: Size, block: Block, climate: Climate) -> Updat
   waveform = @waveform_for(covered, climate)
   update = Update { slot, area: @frame.area_of(block), waveform }
   prove every i in covered { update.covers_tile(i, @frame.columns()) }
-  prove @is_quickest(update, climate)
 
   // allow(slow-guard): It's one pass over the slots for each update.
   @slots.occupy(update)

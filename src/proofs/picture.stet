@@ -1,4 +1,5 @@
-// How a position in the list of tiles relates to a place in the grid.
+// How a position in the list of tiles relates to a place in the grid, and why working on a whole
+// word at once gets each pixel right.
 
 part of picture
 
@@ -48,6 +49,7 @@ spec fn Picture.is_painted_up_to(
   }
 }
 
+// Each place in the grid has a tile of its own.
 proof fn words_are_apart(picture: Picture, column: Int, y: Int) {
   require 0 <= column < picture.columns(), 0 <= y < picture.height
   claim every row in 0..picture.height {
@@ -102,6 +104,7 @@ spec fn Picture.is_packed_up_to(self, area: Rect, bytes: [u8], end_x: Int, end_y
   }
 }
 
+// The half of its byte that the pixel in column x has.
 spec fn half_of(byte: u8, x: Int) -> Int {
   if x % 2 == 0 { Int(byte) / 16 } else { Int(byte) % 16 }
 }
@@ -121,15 +124,6 @@ proof fn loading_the_rest(bytes: [u8], count: Int) {
   claim every k in 0..count {
     level_in(word.swap_bytes() & first_pixels(count), k) == half_of(bytes[k / 2], k)
   }
-
-  keeping_first(word.swap_bytes(), count)
-  swapping(word)
-}
-
-proof fn swapping(word: u64) {
-  claim every k in 0..tile_size {
-    level_in(word.swap_bytes(), k) == half_of(u8.wrap(word >> (8 * (k / 2))), k)
-  } by bits
 }
 
 proof fn keeping_first(word: u64, count: Int) {
@@ -157,6 +151,7 @@ proof fn splicing(left: u64, right: u64, offset: Int) {
   }
 }
 
+// Storing a word packs 16 more pixels. What it spills lands only on bytes that aren't packed yet.
 proof fn packing_a_word(
   picture: Picture,
   area: Rect,

@@ -150,7 +150,5 @@ proof fn taking_a_tile(planner: Planner, i: Int, waveform: Waveform, celsius: In
   require 0 <= i < planner.states.size
   claim if waveform is not :flash and planner.could_draw(i, waveform, celsius) {
     planner.states[i].can_take(waveform, Climate.at(celsius), planner.allowance)
-  } by {
-    cases waveform
   }
 }
