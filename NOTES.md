@@ -3,6 +3,8 @@
 ## Open questions
 - Does a quick update count against a tile that lies inside its rectangle but doesn't change? SPEC.md doesn't say. It counts here, so that the allowance holds on either reading.
 - SPEC.md names no panel. The drive sequences, their times, their ghosting and the temperature bands are modeled on common 16-gray panels, and weren't measured on one.
+- Should a panel whose thermometer has failed still be drawn? Here `drive` fails and draws nothing until it gets a temperature. It could flash instead, which works at any temperature, but the caller would have to hear of the fault another way.
+- Should a slot that stays busy be given up? Here its area waits for as long as the panel says busy, and a new planner draws nothing meanwhile. A time limit would let it carry on, but could drive an area twice at once.
 
 ## Rules that must always hold
 1. Once the panel is idle, it shows exactly the last picture that I submitted.

@@ -111,7 +111,7 @@ Where the proofs stop:
 - Running out of memory isn't covered.
 
 Checked at run time, with a panic if you get it wrong: a pixel or an area that you pass is inside
-the picture, and a slot that you `finish` is running.
+the picture, an area isn't empty, a level is 0 to 15, and a slot that you `finish` is running.
 
 Only tested:
 - That the simulated panel ends up showing the picture, in random sessions with faults and restarts.
@@ -119,9 +119,10 @@ Only tested:
   up to 128 slots and 65,535 pixels on a side.
 - Where changes are cut apart to save time.
 - That pictures which look the same are equal, whatever their size.
-- The simulated panel itself. It panics on purpose if an update breaks its rules.
+- The simulated panel itself. It panics on purpose if an update breaks its rules, or if it's asked
+  about a slot that it doesn't have.
 
-`stet add` reports one `panic`, nine unproved guards and one loop. Two of the guards are on the
-count of requests, and the rest and the `panic` are in the simulated panel. The loop is proved to
-end, which `stet prove deps` confirms. Your first `stet prove` or release takes about ten seconds
-longer, since it repeats some of the package's proofs.
+`stet add` reports two calls of `panic`, eight unproved guards and one loop. Two of the guards are on
+the count of requests, and the rest and the panics are in the simulated panel. The loop is proved to
+end, which `stet prove deps` confirms. Your first `stet prove` or release takes about 20 seconds,
+since it repeats some of the package's proofs.

@@ -100,7 +100,7 @@ pub fn drive(edit planner: Planner) fails PanelError uses Panel {
       or (last Panel.start(_, _) returned answer and answer is not :started)
   }
 
-  // It starts all that it can, unless it's waiting for that, or the panel gives a bad answer.
+  // It starts all that it can, unless it has to wait for the panel to rest, or gets a bad answer.
   claim if succeeds {
     collect_ended returned _
       and (planner.is_saturated()
