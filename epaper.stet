@@ -22,6 +22,7 @@ pub type WrongByteCount = picture.WrongByteCount
 pub type Waveform = waveform.Waveform
 pub type Climate = waveform.Climate
 pub type Allowance = waveform.Allowance
+pub type Wear = waveform.Wear
 pub type SlotCount = slots.SlotCount
 pub type Update = slots.Update
 pub type Planner = planning.Planner

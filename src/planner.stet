@@ -207,6 +207,17 @@ pub fn Planner.running_area(self, slot: Size) -> Rect? {
   try @slots.areas.get(slot)
 }
 
+// The most quick updates and the most ghost points of any tile that the area touches, which may be
+// two different tiles. An update counts from its start.
+pub fn Planner.wear(self, area: Rect) -> Wear {
+  require @frame.contains(area)
+  claim @is_worst_wear(result, Block.covering(area))
+
+  var worst = Wear {}
+  for i in @frame.tile_indexes(Block.covering(area)) { worst = worst.worst(@states[i].wear) }
+  worst
+}
+
 // Whether it's running no update and has to flash every tile, as it is until its first plan.
 pub fn Planner.knows_nothing(self) -> Bool {
   @slots.are_all_free() and @states.all(state => state.change is :reset)

@@ -169,3 +169,31 @@ test "a requested flash waits for the update under it, and survives a new pictur
   planner.finish(0)
   expect planner.plan(20) == [Update { slot: 0, area: rect(0, 0, 16, 16), waveform: :flash }]
 }
+
+test "an area's wear is the worst of each kind among the tiles that it touches" {
+  var planner = settled()
+  planner.toggle(0, 0)
+  _ = planner.run_round()
+  for gray in [7, 8] {
+    planner.draw(rect(16, 0, 1, 1), gray)
+    _ = planner.run_round()
+  }
+
+  expect planner.wear(rect(15, 15, 1, 1)) == Wear { quick_updates: 1, ghost: 3 }
+  expect planner.wear(rect(16, 0, 184, 100)) == Wear { quick_updates: 2, ghost: 2 }
+  expect planner.wear(rect(15, 15, 2, 1)) == Wear { quick_updates: 2, ghost: 3 }
+  expect planner.wear(rect(0, 16, 200, 84)) == Wear {}
+}
+
+test "wear counts an update from its start, and not while it waits" {
+  var planner = settled()
+  corner = rect(199, 99, 1, 1)
+  planner.toggle(199, 99)
+  expect planner.wear(corner) == Wear {}
+  _ = planner.plan(20)
+  planner.request_flash(corner)
+  expect planner.wear(corner) == Wear { quick_updates: 1, ghost: 3 }
+  planner.finish(0)
+  _ = planner.plan(20)
+  expect planner.wear(corner) == Wear {}
+}

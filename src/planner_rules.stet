@@ -156,6 +156,23 @@ spec fn Planner.needs_no_new_flash(self, before: Planner) -> Bool {
   }
 }
 
+// No tile in the block has more of either kind of wear, and some tile has just as much.
+spec fn Planner.is_worst_wear(self, worst: Wear, block: Block) -> Bool {
+  spec columns = @frame.columns()
+
+  (every i, state in @states {
+    if block.has_tile(i, columns) {
+      state.wear.quick_updates <= worst.quick_updates and state.wear.ghost <= worst.ghost
+    }
+  })
+    and (any i, state in @states {
+      block.has_tile(i, columns) and state.wear.quick_updates == worst.quick_updates
+    })
+    and any i, state in @states {
+      block.has_tile(i, columns) and state.wear.ghost == worst.ghost
+    }
+}
+
 spec fn Planner.can_start(self, block: Block) -> Bool {
   @frame.has_block(block) and @slots.are_clear_of(block)
 }

@@ -70,12 +70,12 @@ pub data Allowance { quick_updates: u16 = 16, ghost: u16 = 32 }
 // What a tile has gone through since its last flash.
 pub data Wear { quick_updates: u16 = 0, ghost: u16 = 0 }
 
-pub spec fn Wear.is_within(self, allowance: Allowance) -> Bool {
+internal spec fn Wear.is_within(self, allowance: Allowance) -> Bool {
   @quick_updates <= allowance.quick_updates and @ghost <= allowance.ghost
 }
 
 // What an update does to a tile's wear, if the tile's pixels change or if they don't.
-pub spec fn Wear.follows(
+internal spec fn Wear.follows(
   self,
   before: Wear,
   waveform: Waveform,
@@ -87,18 +87,23 @@ pub spec fn Wear.follows(
     and @ghost == before.ghost + if is_changed { waveform.ghost * climate.sluggishness } else { 0 }
 }
 
-pub fn Wear.worst(self, other: Wear) -> Wear {
+internal fn Wear.worst(self, other: Wear) -> Wear {
   Wear { quick_updates: max(@quick_updates, other.quick_updates), ghost: max(@ghost, other.ghost) }
 }
 
-pub fn Wear.can_afford(self, waveform: Waveform, climate: Climate, allowance: Allowance) -> Bool {
+internal fn Wear.can_afford(
+  self,
+  waveform: Waveform,
+  climate: Climate,
+  allowance: Allowance,
+) -> Bool {
   if not waveform.is_quick() { return true }
   @quick_updates < allowance.quick_updates
     and @ghost + waveform.ghost_in(climate) <= allowance.ghost
 }
 
 // A quick update counts against every tile that it covers, but only ghosts those that change.
-pub fn Wear.after(self, waveform: Waveform, change: Change, climate: Climate) -> Wear {
+internal fn Wear.after(self, waveform: Waveform, change: Change, climate: Climate) -> Wear {
   proved require waveform is :flash or @quick_updates < u16.max_value()
   proved require change is :unchanged or @ghost + waveform.ghost_in(climate) <= u16.max_value()
   claim result.quick_updates == if waveform is :flash { 0 } else { @quick_updates + 1 }
