@@ -26,6 +26,7 @@ pub type Wear = waveform.Wear
 pub type SlotCount = slots.SlotCount
 pub type Update = slots.Update
 pub type Planner = planning.Planner
+pub type Cleaning = planning.Cleaning
 pub type WrongSize = planning.WrongSize
 
 pub const tile_size = geometry.tile_size

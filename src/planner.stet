@@ -1,6 +1,6 @@
 // Keeps track of each tile, and decides which updates to start. It has no clock and does no I/O.
 
-part planner_rules, proofs/planner
+part cleaning, planner_rules, proofs/planner
 
 import ./change { Change, change_between, harder }
 import ./geometry { Block, Length, Rect, tile_size }
@@ -25,14 +25,20 @@ pub type Planner {
   // they stay the same while it runs, whatever is submitted.
   pub readonly frame: Picture,
   pub readonly allowance: Allowance,
+  // The setting for cleaning during pauses, or none while that's off.
+  pub readonly cleaning: Cleaning? = none,
   states: List<TileState>,
+  // When each tile's last update ended. It's apart from `states`, which is read far more often.
+  ended_at: List<Time>,
   slots: Slots,
   requests: Int = 0,
+  now: Time = 0,
   // Whether anything has happened since the last plan, so that idle polling costs nothing.
   has_news: Bool = true,
 }
   claim @frame.width == @wanted.width and @frame.height == @wanted.height
   claim @frame.tiles.size == @states.size and @wanted.tiles.size == @states.size
+  claim @ended_at.size == @states.size and every time in @ended_at { time <= @now }
   // No change is ever forgotten.
   claim every i, state in @states {
     if state.change is :unchanged { @frame.tiles[i] == @wanted.tiles[i] }
@@ -81,7 +87,8 @@ pub fn Planner.new(
   claim result.slot_count() == slots and result.knows_nothing()
 
   states = List.filled(first.tiles.size, TileState {})
-  Planner { wanted: first, frame: first, allowance, states, slots: Slots(slots) }
+  ended_at = List<Time>.filled(first.tiles.size, 0)
+  Planner { wanted: first, frame: first, allowance, states, ended_at, slots: Slots(slots) }
 }
 
 // Makes this the picture to show. Parts of earlier ones that haven't been started are skipped.
@@ -194,6 +201,7 @@ pub fn Planner.finish(edit self, slot: Size) {
     }
 
     @states[i].is_busy = false
+    @ended_at[i] = @now
   }
 
   @has_news = true
