@@ -5,6 +5,7 @@ part cleaning, planner_rules, proofs/planner
 import ./change { Change, change_between, harder }
 import ./geometry { Block, Length, Rect, tile_size }
 import ./merge { Region, are_apart }
+import ./pack { pack }
 import ./picture { Picture, level_in, locating }
 import ./slots { SlotCount, Slots, Update }
 import ./waveform { Allowance, Climate, Waveform, Wear, choose }
@@ -17,6 +18,9 @@ data TileState {
   wear: Wear = Wear {},
   since: Int = 0,
 }
+
+// Why an update is started. A flash that was requested counts as a change.
+type Purpose = change | cleaning
 
 pub type Planner {
   // The last picture that was submitted.
@@ -31,13 +35,18 @@ pub type Planner {
   // When each tile's last update ended. It's apart from `states`, which is read far more often.
   ended_at: List<Time>,
   slots: Slots,
+  // For each slot, whether it's running a cleaning.
+  is_cleaning: List<Bool>,
   requests: Int = 0,
   now: Time = 0,
   // Whether anything has happened since the last plan, so that idle polling costs nothing.
   has_news: Bool = true,
+  // What `find_oldest_ghost` would return, unless there's news. It keeps that polling free.
+  known_oldest_ghost: Time? = none,
 }
   claim @frame.width == @wanted.width and @frame.height == @wanted.height
   claim @frame.tiles.size == @states.size and @wanted.tiles.size == @states.size
+  claim @is_cleaning.size == @slots.areas.size
   claim @ended_at.size == @states.size and every time in @ended_at { time <= @now }
   // No change is ever forgotten.
   claim every i, state in @states {
@@ -88,7 +97,15 @@ pub fn Planner.new(
 
   states = List.filled(first.tiles.size, TileState {})
   ended_at = List<Time>.filled(first.tiles.size, 0)
-  Planner { wanted: first, frame: first, allowance, states, ended_at, slots: Slots(slots) }
+  Planner {
+    wanted: first,
+    frame: first,
+    allowance,
+    states,
+    ended_at,
+    slots: Slots(slots),
+    is_cleaning: List.filled(slots, false),
+  }
 }
 
 // Makes this the picture to show. Parts of earlier ones that haven't been started are skipped.
@@ -137,8 +154,8 @@ pub fn Planner.request_flash(edit self, area: Rect) {
   @has_news = true
 }
 
-// Returns the updates to start now, given the panel's temperature. They count as running from here
-// on, so start them all, and call `finish` as each one ends.
+// Returns the updates to start now, given the panel's temperature: first changes, then cleanings.
+// They count as running from here on, so start them all, and call `finish` as each one ends.
 pub fn Planner.plan(edit self, celsius: Int) -> List<Update> {
   // The records follow the updates exactly: in the slots, in each tile and in each pixel.
   claim @took_slots(old self, result)
@@ -165,6 +182,18 @@ pub fn Planner.plan(edit self, celsius: Int) -> List<Update> {
 
   if not @may_have_updates() { return [] }
 
+  // If nothing else has happened, a tile has come due.
+  @has_news = true
+  var updates = @start_changes(celsius)
+  updates.append(@start_cleanings(Climate.at(celsius)))
+  @known_oldest_ghost = @find_oldest_ghost()
+  @has_news = false
+  updates
+}
+
+fn Planner.start_changes(edit self, celsius: Int) -> List<Update> {
+  proved require @has_news
+
   climate = Climate.at(celsius)
   var updates = List<Update>()
   regions = @waiting_regions(climate)
@@ -176,7 +205,7 @@ pub fn Planner.plan(edit self, celsius: Int) -> List<Update> {
     invariant @slots.free_count() == (old self).slots.free_count() - done
 
     slot = @slots.first_free() else break
-    updates.push(@start(slot, region.block, climate))
+    updates.push(@start(slot, region.block, :change, climate))
   }
 
   proof taking_turns(old self, self, regions, updates, climate)
@@ -184,7 +213,6 @@ pub fn Planner.plan(edit self, celsius: Int) -> List<Update> {
     ruling_out_quicker(old self, update, celsius)
   }
 
-  @has_news = false
   updates
 }
 
@@ -194,6 +222,7 @@ pub fn Planner.finish(edit self, slot: Size) {
   claim @slots.areas == (old @slots.areas).with_item_at(slot, none)
 
   area = @slots.release(slot)
+  @is_cleaning[slot] = false
   covered = @frame.tile_indexes(Block.covering(area))
   for done, i in covered {
     invariant every k, was in old @states {
@@ -235,10 +264,10 @@ pub fn Planner.knows_nothing(self) -> Bool {
 pub fn Planner.may_have_updates(self) -> Bool {
   claim result or @is_saturated()
 
-  @has_news and @slots.first_free() is not none
+  (@has_news or (@has_due_tile() and @may_start_round())) and @slots.first_free() is not none
 }
 
-// Whether nothing is running and nothing is left to draw.
+// Whether nothing is running and nothing is left to draw, and no tile is due a cleaning.
 pub fn Planner.is_idle(self) -> Bool {
   claim if result {
     @frame == @wanted and every area in @slots.areas { area is none }
@@ -249,7 +278,7 @@ pub fn Planner.is_idle(self) -> Bool {
       and @frame == @wanted
       and every state in @states { state.change is not :reset })
 
-  @slots.are_all_free() and @states.all(state => state.change is :unchanged)
+  @slots.are_all_free() and @states.all(state => state.change is :unchanged) and not @has_due_tile()
 }
 
 // The rectangles that could start now. The longest wait comes first, so that an animation can't
@@ -290,7 +319,13 @@ fn Planner.ready_tiles(self) -> List<Region> {
   tiles
 }
 
-fn Planner.start(edit self, slot: Size, block: Block, climate: Climate) -> Update {
+fn Planner.start(
+  edit self,
+  slot: Size,
+  block: Block,
+  purpose: Purpose,
+  climate: Climate,
+) -> Update {
   proved require slot < @slots.areas.size, @slots.areas[slot] is none, @can_start(block)
   proved require @has_news
   claim result.slot == slot and Block.covering(result.area) == block
@@ -300,12 +335,13 @@ fn Planner.start(edit self, slot: Size, block: Block, climate: Climate) -> Updat
   claim never panics
 
   covered = @frame.tile_indexes(block)
-  waveform = @waveform_for(covered, climate)
+  waveform: Waveform = if purpose is :cleaning { :flash } else { @waveform_for(covered, climate) }
   update = Update { slot, area: @frame.area_of(block), waveform }
   prove every i in covered { update.covers_tile(i, @frame.columns()) }
 
   // allow(slow-guard): It's one pass over the slots for each update.
   @slots.occupy(update)
+  @is_cleaning[slot] = purpose is :cleaning
   for done, i in covered {
     invariant every k in done..covered.size { @states[covered[k]] == (old @states)[covered[k]] }
     invariant every k, state in @states {
