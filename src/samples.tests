@@ -1,6 +1,7 @@
 // What the tests draw with.
 import random { Rng }
 import ./geometry { Rect }
+import ./planner { Cleaning }
 
 // Up to five tiles, and seldom a whole number of them.
 pub type Side = Int where 1 <= it <= 70
@@ -15,3 +16,9 @@ pub fn random_area(edit rng: Rng, bounds: Rect) -> Rect {
 
 // Half of these are at the edge of a temperature band.
 pub fn random_celsius(edit rng: Rng) -> Int { [-5, 4, 5, 14, 15, 20, 25, 40][rng.below(8)] }
+
+// These are short and low, so that tiles often come due. Now and then cleaning is off.
+pub fn random_cleaning(edit rng: Rng) -> Cleaning? {
+  if rng.chance(0.15) { return none }
+  Cleaning { pause: rng.below(6) * 200ms, threshold: 1 + rng.below(7) }
+}

@@ -1,8 +1,8 @@
 // Sessions with many tiles and slots, where a page has to be cut around many running updates. The
 // simulated panel is too slow at this size, so each plan is judged a tile at a time, by a ledger.
 import random { Rng }
-import ../epaper { Allowance, Picture, Planner, Rect, Update, black }
-import ../src/samples { random_area, random_celsius, rect }
+import ../epaper { Allowance, Cleaning, Picture, Planner, Rect, Update, Wear, black, white }
+import ../src/samples { random_area, random_celsius, random_cleaning, rect }
 import ./ledger { Ledger }
 
 type Session {
@@ -13,6 +13,10 @@ type Session {
   // For each of the ledger's accounts, the request since which it has needed drawing.
   waiting_since: List<Int?>,
   requests: Int = 0,
+  // For each account, the time that has passed since its last update ended.
+  rested: List<Duration>,
+  cleaning: Cleaning? = none,
+  cleaning_slots: Set<Int> = Set(),
 }
 
 // A session whose first flash has finished.
@@ -25,6 +29,7 @@ fn Session.new(width: Int, height: Int, slots: Int, allowance: Allowance) -> Ses
     ledger,
     running: List.filled(slots, none),
     waiting_since: List.filled(ledger.accounts.size, 0),
+    rested: List.filled(ledger.accounts.size, 0s),
   }
 
   session.expect_to_settle()
@@ -41,6 +46,16 @@ fn Session.request_flash(edit self, area: Rect) {
   @planner.request_flash(area)
   @ledger.doubt(area)
   @note_request(area)
+}
+
+fn Session.set_cleaning(edit self, cleaning: Cleaning?) {
+  @planner.set_cleaning(cleaning)
+  @cleaning = cleaning
+}
+
+fn Session.sleep(edit self, elapsed: Duration) {
+  @planner.report_time(elapsed)
+  for edit rested in @rested { rested += elapsed }
 }
 
 fn Session.note_request(edit self, area: Rect) {
@@ -71,16 +86,74 @@ fn Session.longest_wait(self, area: Rect) -> Int? {
   longest
 }
 
+// How long it is until this account's tile is quiet, or none if that depends on an update.
+fn Session.until_quiet(self, i: Size) -> Duration? {
+  pause = try @cleaning?.pause
+  if @waiting_since[i] is not none or @is_running_over(@ledger.accounts[i].area) { return none }
+  max(pause - @rested[i], 0s)
+}
+
+fn Session.until_due(self, i: Size) -> Duration? {
+  if @ledger.accounts[i].ghost >= try @cleaning?.threshold { @until_quiet(i) } else { none }
+}
+
+// The longest rest among the due tiles in this area.
+fn Session.longest_rest(self, area: Rect) -> Duration? {
+  var rests = List<Duration>()
+  for i, account in @ledger.accounts {
+    if account.area.overlaps(area) and @until_due(i) == 0s { rests.push(@rested[i]) }
+  }
+
+  rests.max()
+}
+
+fn Session.has_spare_slot(self) -> Bool {
+  @running.count(slot => slot is none) >= min(2, @running.size)
+}
+
+fn Session.judge_cleaning(self, update: Update) {
+  expect update.waveform is :flash and @has_spare_slot()
+  expect @longest_wait(@page.bounds()) is none
+  for i, account in @ledger.accounts {
+    if account.area.overlaps(update.area) { expect @until_quiet(i) == 0s }
+  }
+
+  longest = @longest_rest(update.area)
+  expect longest is not none and longest == @longest_rest(@page.bounds())
+}
+
+// What a caller can ask agrees with the books.
+fn Session.judge_answers(self, area: Rect) {
+  var waits = List<Duration>()
+  for i in 0..@rested.size {
+    if @until_due(i) is some(wait) { waits.push(wait) }
+  }
+
+  expect @planner.next_cleaning() == waits.min()
+  is_drawn = @running.all(slot => slot is none) and @waiting_since.all(since => since is none)
+  expect @planner.is_idle() == (is_drawn and not waits.has(0s))
+
+  touched = @ledger.accounts.filter(account => account.area.overlaps(area))
+  Wear { quick_updates, ghost } = @planner.wear(area)
+  expect touched.map(account => account.quick_updates).max() == Int(quick_updates)
+  expect touched.map(account => account.ghost).max() == Int(ghost)
+}
+
 fn Session.plan(edit self, celsius: Int) -> ignorable List<Update> {
+  is_in_round = @cleaning_slots.size > 0
   updates = @planner.plan(celsius)
   for update in updates {
     area = update.area
     expect @running[update.slot] is none and not @is_running_over(area)
     expect @planner.frame.packed(area) == @page.packed(area)
-    expect update.waveform == @ledger.quickest(area, @page, celsius)
-
-    longest = @longest_wait(area)
-    expect longest is not none and longest == @longest_wait(@page.bounds())
+    if @longest_wait(area) is some(longest) {
+      expect update.waveform == @ledger.quickest(area, @page, celsius)
+      expect longest == @longest_wait(@page.bounds())
+    } else {
+      expect not is_in_round
+      @judge_cleaning(update)
+      @cleaning_slots.add(update.slot)
+    }
 
     @running[update.slot] = update
     @ledger.charge(update, @page, celsius)
@@ -91,11 +164,18 @@ fn Session.plan(edit self, celsius: Int) -> ignorable List<Update> {
 
   // No slot is left free while there's something that it could draw.
   if @running.has(none) { expect @longest_wait(@page.bounds()) is none }
+  if @has_spare_slot() and not is_in_round { expect @longest_rest(@page.bounds()) is none }
+  expect not @planner.may_have_updates()
   updates
 }
 
 fn Session.finish(edit self, slot: Size) {
-  if @running[slot].take() is not none { @planner.finish(slot) }
+  update = @running[slot].take() else return
+  @planner.finish(slot)
+  _ = @cleaning_slots.swap_remove(slot)
+  for i, account in @ledger.accounts {
+    if account.area.overlaps(update.area) { @rested[i] = 0s }
+  }
 }
 
 fn Session.finish_all(edit self) {
@@ -109,6 +189,28 @@ fn Session.expect_to_settle(edit self) {
   @finish_all()
   expect @planner.is_idle()
   expect @ledger.accounts.all(account => account.pixels == @page.packed(account.area))
+}
+
+// Sleeping from one cleaning to the next leaves every tile below the threshold, for good.
+fn Session.expect_to_come_clean(edit self) {
+  @finish_all()
+  @plan(20)
+  @finish_all()
+
+  // Each round cleans a tile or more.
+  for _ in @ledger.accounts.map(account => account.area) {
+    @sleep(@planner.next_cleaning() else break)
+    expect @plan(20).size > 0
+    @finish_all()
+  }
+
+  if @cleaning is some(cleaning) {
+    expect @ledger.accounts.all(account => account.ghost < cleaning.threshold)
+  }
+
+  @sleep(24h)
+  expect @plan(20) == []
+  @expect_to_settle()
 }
 
 // Marks are mostly small, and each is planned at once, so that many slots are busy together.
@@ -138,6 +240,49 @@ test "each plan is fair, apart and as quick as it may be, with up to 40 slots" (
   }
 
   session.expect_to_settle()
+}
+
+test "cleaning keeps its rules among changes, sleeps and new settings" (seed: u32) {
+  set_time_limit(120s)
+  var rng = random.new(seed)
+  allowance = Allowance { quick_updates: u16(rng.below(12)), ghost: u16(rng.below(32)) }
+  slots = 1 + rng.below(if rng.chance(0.7) { 5 } else { 40 })
+  var session = Session(1 + rng.below(250), 1 + rng.below(200), slots, allowance)
+  session.set_cleaning(random_cleaning(edit rng))
+  var celsius = 20
+  for _ in 0..200 {
+    match rng.below(50) {
+      0 => celsius = random_celsius(edit rng)
+      1 => session.set_cleaning(random_cleaning(edit rng))
+      2 => session.sleep(Duration.from_seconds(Int.max_value()))
+      3..=14 => session.sleep(rng.below(5) * 100ms)
+      15..=24 => session.finish(rng.below(slots))
+      25..=34 => session.plan(celsius)
+      else => session.act(edit rng, celsius)
+    }
+
+    session.judge_answers(random_area(edit rng, session.page.bounds()))
+  }
+
+  session.expect_to_come_clean()
+}
+
+test "a page is cleaned around 30 fresh marks, on a real panel and on the longest ones" {
+  set_time_limit(120s)
+  (width, height) = each((1872, 1404), (65_535, 17), (17, 65_535))
+  var rng = random.new(1), session = Session(width, height, 16, Allowance {})
+  session.draw(session.page.bounds(), black)
+  session.expect_to_settle()
+  session.sleep(1s)
+  for _ in 0..30 {
+    session.draw(rect(rng.below(width), rng.below(height), 1, 1), white)
+    session.plan(20)
+    session.finish_all()
+  }
+
+  session.set_cleaning(Cleaning { pause: 1s, threshold: 3 })
+  expect session.plan(20).size == 15
+  session.expect_to_come_clean()
 }
 
 test "a page turn is cut around 30 running updates, on a real panel and on the longest ones" {

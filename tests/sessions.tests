@@ -2,9 +2,9 @@
 // busy, or if a waveform doesn't suit the levels or the temperature. A ledger in front of it
 // follows each tile's wear.
 import random { Rng }
-import ../epaper { Allowance, Panel, Picture, Planner, Update, black, drive, white }
+import ../epaper { Allowance, Cleaning, Panel, Picture, Planner, Update, black, drive, white }
 import ../simulator { SimulatedPanel }
-import ../src/samples { random_area, random_celsius, rect }
+import ../src/samples { random_area, random_celsius, random_cleaning, rect }
 import ./ledger { Ledger }
 
 // A connection that may lose an order to start, the answer to one, the temperature or the status of
@@ -55,6 +55,7 @@ fn Session.run(edit self, elapsed: Duration, link: Link = :sound) {
   }
 
   @panel.advance(elapsed)
+  @planner.report_time(elapsed)
   if @planner.is_idle() { expect @panel.running() == [] and @panel.shown() == @page }
 }
 
@@ -64,7 +65,9 @@ fn Session.spoil(edit self, slot: Size) {
 
 // The program starts again, while the panel carries on with whatever it was doing.
 fn Session.restart(edit self) {
+  cleaning = @planner.cleaning
   @planner = Planner(@page, @planner.slot_count(), @planner.allowance)
+  @planner.set_cleaning(cleaning)
   @ledger.doubt(@page.bounds())
 }
 
@@ -79,6 +82,22 @@ fn Session.scribble(edit self, edit rng: Rng) {
   @planner.submit(@page)
 }
 
+fn Session.act(edit self, edit rng: Rng) {
+  slots = @planner.slot_count()
+  match rng.below(40) {
+    0 => @panel.celsius = random_celsius(edit rng)
+    1 => @spoil(rng.below(slots))
+    2 => @planner.request_flash(random_area(edit rng, @page.bounds()))
+    3 => @run(10ms, :loses_order)
+    4 => @run(10ms, :loses_answer)
+    5..=19 => @scribble(edit rng)
+    20 => @restart()
+    21 => @run(10ms, :loses_temperature)
+    22 => @run(10ms, :loses_status(rng.below(slots)))
+    else => @run(rng.below(500) * 1ms)
+  }
+}
+
 test "the rules hold through random pictures, weather, faults and restarts" (seed: u32) {
   set_time_limit(120s)
   var rng = random.new(seed)
@@ -86,20 +105,7 @@ test "the rules hold through random pictures, weather, faults and restarts" (see
   slots = 1 + rng.below(5)
   var session = Session(1 + rng.below(130), 1 + rng.below(70), slots, allowance)
   session.panel.celsius = random_celsius(edit rng)
-  for _ in 0..120 {
-    match rng.below(40) {
-      0 => session.panel.celsius = random_celsius(edit rng)
-      1 => session.spoil(rng.below(slots))
-      2 => session.planner.request_flash(random_area(edit rng, session.page.bounds()))
-      3 => session.run(10ms, :loses_order)
-      4 => session.run(10ms, :loses_answer)
-      5..=19 => session.scribble(edit rng)
-      20 => session.restart()
-      21 => session.run(10ms, :loses_temperature)
-      22 => session.run(10ms, :loses_status(rng.below(slots)))
-      else => session.run(rng.below(500) * 1ms)
-    }
-  }
+  for _ in 0..120 { session.act(edit rng) }
 
   // Once everything that's running has ended, one more round of updates draws all the rest.
   session.panel.advance(10s)
@@ -108,6 +114,47 @@ test "the rules hold through random pictures, weather, faults and restarts" (see
   expect session.planner.is_idle()
   expect session.panel.shown() == session.page
   expect session.panel.most_quick_updates <= allowance.quick_updates
+}
+
+test "they hold with cleaning on too, and the ghosts are gone in the end" (seed: u32) {
+  set_time_limit(120s)
+  var rng = random.new(seed)
+  allowance = Allowance { quick_updates: u16(rng.below(12)), ghost: u16(rng.below(30)) }
+  var session = Session(1 + rng.below(130), 1 + rng.below(70), 1 + rng.below(5), allowance)
+  for step in 0..120 {
+    if step % 20 == 0 { session.planner.set_cleaning(random_cleaning(edit rng)) }
+    session.act(edit rng)
+  }
+
+  // One round draws all that's left, and each later one cleans a tile or more.
+  threshold = 1 + rng.below(4)
+  session.planner.set_cleaning(Cleaning { pause: rng.below(3) * 1s, threshold })
+  for _ in 0..2 * session.ledger.accounts.size + 4 {
+    if session.planner.is_idle() and session.planner.next_cleaning() is none { break }
+    session.run(10s)
+  }
+
+  expect session.planner.is_idle() and session.panel.shown() == session.page
+  expect session.panel.most_quick_updates <= allowance.quick_updates
+  expect session.ledger.accounts.all(account => account.ghost < threshold)
+
+  session.run(24h)
+  session.run(0s)
+  expect session.planner.is_idle()
+}
+
+test "the page around a blinking cursor is cleaned" {
+  var session = Session(80, 48, each(1..5), Allowance {})
+  session.planner.set_cleaning(Cleaning { pause: 2s, threshold: 3 })
+  session.run(1s)
+  session.page.fill(session.page.bounds(), black)
+  for tick in 0..1000 {
+    if tick % 50 == 0 { session.page.set(40, 24, white - session.page.get(40, 24)) }
+    session.planner.submit(session.page)
+    session.run(10ms)
+  }
+
+  for account in session.ledger.accounts { expect account.ghost == 0 or account.area.has(40, 24) }
 }
 
 test "a change gets its turn among more animations than there are slots" {
