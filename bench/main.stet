@@ -1,5 +1,5 @@
 // Times the planner. It takes a width and a height, and otherwise uses those of a 10.3-inch panel.
-import epaper { Picture, Planner, Rect, black }
+import epaper { Cleaning, Picture, Planner, Rect, black, white }
 import random
 
 // Each case runs for about this long.
@@ -25,6 +25,49 @@ fn time_switching(name: Str, page: Picture) {
   Console.print(
     "{name.pad_end(12)} submit {(submitting / rounds).micros()} us, plan {(planning / rounds).micros()} us, updates {updates / rounds}"
   )
+}
+
+// Ghosts the whole page, draws some dots that are too fresh to clean, and times a round of
+// cleanings.
+fn time_cleaning(name: Str, width: epaper.Length, height: epaper.Length, dots: Int) {
+  var page = Picture(width, height), rng = random.new(1)
+  var planner = Planner(page, 16)
+  _ = draw(edit planner)
+  page.fill(page.bounds(), black)
+  planner.submit(page)
+  _ = draw(edit planner)
+  planner.report_time(1s)
+  for _ in 0..dots {
+    page.set(rng.below(width), rng.below(height), white)
+    planner.submit(page)
+    _ = draw(edit planner)
+  }
+
+  planner.set_cleaning(Cleaning { pause: 1s, threshold: 1 })
+  began = Clock.monotonic()
+  updates = draw(edit planner)
+  planning = Clock.monotonic() - began
+  Console.print("{name.pad_end(12)} plan {planning.micros()} us, updates {updates}")
+}
+
+// Reports time and polls, while a cleaning is still far off.
+fn time_polling(page: Picture) {
+  polls = 1_000_000
+  var planner = Planner(Picture(page.width, page.height), 16), updates = 0
+  planner.set_cleaning(Cleaning { pause: 24h, threshold: 1 })
+  _ = draw(edit planner)
+  planner.submit(page)
+  _ = draw(edit planner)
+  _ = draw(edit planner)
+
+  began = Clock.monotonic()
+  for _ in 0..polls {
+    planner.report_time(1ms)
+    updates += draw(edit planner)
+  }
+
+  nanos = (Clock.monotonic() - began).micros() * 1000 / polls
+  Console.print("{"polling".pad_end(12)} plan {nanos} ns, updates {updates}")
 }
 
 fn draw(edit planner: Planner) -> Int {
@@ -63,5 +106,10 @@ fn main() -> u8 {
 
   noise = rng.bytes(page.width.ceil_div(2) * page.height)
   time_switching("every tile", Picture.from_packed(page.width, page.height, noise))
+
+  Console.print("With cleaning on:")
+  time_polling(page)
+  time_cleaning("whole page", page.width, page.height, 0)
+  time_cleaning("30 dots", page.width, page.height, 30)
   0
 }

@@ -230,8 +230,9 @@ pub fn Planner.finish(edit self, slot: Size) {
     }
 
     @states[i].is_busy = false
-    @ended_at[i] = @now
   }
+
+  for i in covered { @ended_at[i] = @now }
 
   @has_news = true
 }
