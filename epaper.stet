@@ -62,6 +62,7 @@ PanelError is Shown {
 // while the planner isn't idle. A failure loses nothing: later calls redraw what's in doubt.
 pub fn drive(edit planner: Planner) fails PanelError uses Panel {
   claim planner.wanted == old planner.wanted and planner.allowance == old planner.allowance
+  claim planner.cleaning == old planner.cleaning and Planner.report_time never called
 
   // A slot is given up only once the panel has said that its update is over.
   claim keeps_running(old planner, planner)
@@ -78,6 +79,9 @@ pub fn drive(edit planner: Planner) fails PanelError uses Panel {
       every slot in 0..(old planner).slot_count() { has_ended(slot) }
     }
   }
+
+  // The thermometer is left alone while nothing is new or due.
+  claim before Panel.temperature { last Planner.may_have_updates returned true }
 
   // The panel gets only what was just planned for its temperature, and gets it once.
   claim before Planner.plan(_, celsius) { last Panel.temperature returned :celsius(celsius) }
@@ -105,7 +109,7 @@ pub fn drive(edit planner: Planner) fails PanelError uses Panel {
   // It starts all that it can, unless it has to wait for the panel to rest, or gets a bad answer.
   claim if succeeds {
     collect_ended returned _
-      and (planner.is_saturated()
+      and ((planner.is_saturated() and not planner.could_clean())
         or (planner.knows_nothing() and last Panel.status(_) returned :busy))
   }
 

@@ -14,14 +14,19 @@ data Patch { block: Block, since: Time }
 
 // Turns cleaning on, changes it, or with none turns it off. A cleaning that has started carries on.
 pub fn Planner.set_cleaning(edit self, cleaning: Cleaning?) {
+  claim @cleaning == cleaning
+  claim @states == old @states and @has_news == old @has_news
+
   @cleaning = cleaning
-  @known_oldest_ghost = @find_oldest_ghost()
+  @known_oldest_ghost = find_oldest_ghost(@states, @ended_at, cleaning)
 }
 
 // Records that this much time has passed. Report it before you `finish` the updates that ended in
 // that time, or it would count toward their pause.
 pub fn Planner.report_time(edit self, elapsed: Duration) {
   require elapsed >= 0s
+  claim @now == old @now + elapsed.micros()
+  claim @states == old @states and @has_news == old @has_news
 
   @now += elapsed.micros()
 }
@@ -30,51 +35,161 @@ pub fn Planner.report_time(edit self, elapsed: Duration) {
 // It's none if cleaning is off or no tile will be. Tiles with something running or waiting are left
 // out, so sleep on this only while the planner is idle.
 pub fn Planner.next_cleaning(self) -> Duration? {
+  claim (result is none) == every state in @states { not state.awaits(@cleaning) }
+  claim if result is some(wait) { @is_next_due_in(wait) }
+
+  // A caller who's told to sleep for good leaves no ghosts behind.
+  claim if result is none and @slots.are_all_free() {
+    @is_below_threshold() or any state in @states { state.change is not :unchanged }
+  }
+
   pause = try @cleaning?.pause
-  oldest = if @has_news { @find_oldest_ghost() } else { @known_oldest_ghost }
+  oldest = if @has_news {
+    find_oldest_ghost(@states, @ended_at, @cleaning)
+  } else {
+    @known_oldest_ghost
+  }
+
   passed = @now - try oldest
   if passed >= pause.micros() { 0s } else { pause - Int(passed) * 1us }
 }
 
-fn Planner.has_due_tile(self) -> Bool { @next_cleaning() == 0s }
+fn Planner.has_due_tile(self) -> Bool {
+  claim result == not @has_nothing_due()
+
+  @next_cleaning() == 0s
+}
 
 fn Planner.may_start_round(self) -> Bool {
+  claim result == (not @is_in_a_round() and @slots.have_one_to_spare())
+
   not @is_cleaning.has(true) and @slots.first_spare() is not none
 }
 
 // Starts a round of cleanings, in the slots that the changes have left.
 fn Planner.start_cleanings(edit self, climate: Climate) -> List<Update> {
   proved require @has_news
+  claim @took_slots(old self, result) and @recorded(old self, result, climate)
+  claim every update in result {
+    @is_cleaning[update.slot]
+      and (old self).flashes_quiet_tiles(update)
+      and @cleaned_in_turn(old self, update)
+  }
+
+  claim if result.size > 0 {
+    not (old self).is_in_a_round()
+      and (@slots.areas.size == 1 or any area in @slots.areas { area is none })
+  }
+
+  claim (old self).is_in_a_round() or not @slots.have_one_to_spare() or @has_nothing_due()
+  claim @has_news and @has_same_clock(old self) and @keeps_purposes(old self)
+  claim never panics
+  claim terminates
 
   if not @may_start_round() or not @has_due_tile() { return [] }
 
   var updates = List<Update>()
-  for patch in @due_patches() {
+  patches = @due_patches()
+  for done, patch in patches {
+    invariant every k in done..patches.size { @can_start(patches[k].block) }
+    invariant @took_slots(old self, updates) and @recorded(old self, updates, climate)
+    invariant every k, update in updates {
+      Block.covering(update.area) == patches[k].block
+        and update.waveform is :flash
+        and @is_cleaning[update.slot]
+    }
+
+    invariant @has_news and updates.size == done and @keeps_purposes(old self)
+    invariant @slots.areas.size == 1 or @slots.free_count() >= 1
+
     slot = @slots.first_spare() else break
     updates.push(@start(slot, patch.block, :cleaning, climate))
   }
 
+  proof cleaning_in_turn(old self, self, patches, updates, climate)
   updates
 }
 
 // The rectangles that hold the due tiles and only quiet ones. The longest quiet comes first.
 fn Planner.due_patches(self) -> List<Patch> {
-  var due = List<Region>(), unquiet = List<Block>()
-  for i, state in @states {
-    if @is_due(i) {
-      due.push(Region { block: @frame.block_at(i), change: :reset, wear: state.wear, since: 0 })
-    } else if not @is_quiet(i) {
-      unquiet.push(@frame.block_at(i))
+  proved require @cleaning is not none
+  claim @is_round_of(result)
+
+  var due = @due_tiles()
+  spec tiles = due
+  unquiet = @unquiet_blocks()
+  regions = merge.merge(edit due, unquiet, @slots.areas.size, _ => Waveform.flash.base_time)
+  prove every region in regions { @is_quiet_block(region.block) and @is_due_in(region.block) }
+  prove every i in 0..@states.size {
+    if @counts_as_due(i) {
+      any region in regions { region.block.has_tile(i, @frame.columns()) }
     }
   }
 
-  regions = merge.merge(edit due, pack(unquiet), @slots.areas.size, _ => Waveform.flash.base_time)
-  regions.map(region => @patch_of(region.block)).sorted_by(patch => patch.since)
+  patches = regions.map(region => @patch_of(region.block))
+  patches.sorted_by(patch => patch.since)
+}
+
+// Their times don't fit in a Region, so it's `patch_of` that dates each rectangle.
+fn Planner.due_tiles(self) -> List<Region> {
+  claim every tile in result {
+    tile.block.is_one_tile() and @is_quiet_block(tile.block) and @is_due_in(tile.block)
+  }
+
+  claim every i in 0..@states.size {
+    if @counts_as_due(i) {
+      any tile in result { tile.block.has_tile(i, @frame.columns()) }
+    }
+  }
+
+  var tiles = List<Region>()
+  for i, state in @states {
+    if not @is_due(i) { continue }
+    tiles.push(Region { block: @frame.block_at(i), change: :reset, wear: state.wear, since: 0 })
+  }
+
+  tiles
+}
+
+fn Planner.unquiet_blocks(self) -> List<Block> {
+  claim every block: Block {
+    if @frame.has_block(block) { avoids(block, result) == @is_quiet_block(block) }
+  }
+
+  var tiles = List<Block>()
+  for i in 0..@states.size {
+    invariant every block: Block {
+      avoids(block, tiles) == every k in 0..i {
+        if block.has_tile(k, @frame.columns()) { @counts_as_quiet(k) }
+      }
+    }
+
+    if not @is_quiet(i) { tiles.push(@frame.block_at(i)) }
+  }
+
+  prove every block: Block {
+    if @frame.has_block(block) and avoids(block, tiles) { @slots.are_clear_of(block) }
+  } by {
+    clearing_the_slots(self, block)
+  }
+
+  pack(tiles)
 }
 
 fn Planner.patch_of(self, block: Block) -> Patch {
+  proved require @frame.has_block(block), @is_due_in(block)
+  claim result.block == block and @is_dated(result)
+
   var since = @now
-  for i in @frame.tile_indexes(block) {
+  covered = @frame.tile_indexes(block)
+  for done, i in covered {
+    invariant every k in covered[..done] {
+      if @counts_as_due(k) { since <= @ended_at[k] }
+    }
+
+    invariant since == @now
+      or any k in covered[..done] { @counts_as_due(k) and since == @ended_at[k] }
+
     if @is_due(i) { since = min(since, @ended_at[i]) }
   }
 
@@ -83,6 +198,7 @@ fn Planner.patch_of(self, block: Block) -> Patch {
 
 fn Planner.is_quiet(self, i: Size) -> Bool {
   proved require i < @states.size
+  claim result == @counts_as_quiet(i)
 
   @cleaning is some(cleaning)
     and @states[i].is_settled()
@@ -91,17 +207,23 @@ fn Planner.is_quiet(self, i: Size) -> Bool {
 
 fn Planner.is_due(self, i: Size) -> Bool {
   proved require i < @states.size
+  claim result == @counts_as_due(i)
 
   @cleaning is some(cleaning) and @states[i].wear.ghost >= cleaning.threshold and @is_quiet(i)
 }
 
 // When the last update ended on the tile that's first to be due, if any will be.
-fn Planner.find_oldest_ghost(self) -> Time? {
-  threshold = try @cleaning?.threshold
+fn find_oldest_ghost(states: [TileState], ended_at: [Time], cleaning: Cleaning?) -> Time? {
+  proved require states.size == ended_at.size
+  claim is_oldest_ghost(result, states, ended_at, cleaning)
+
+  threshold = try cleaning?.threshold
   var oldest: Time? = none
-  for i, state in @states {
+  for i, state in states {
+    invariant is_oldest_ghost(oldest, states[..i], ended_at[..i], cleaning)
+
     if not state.is_settled() or state.wear.ghost < threshold { continue }
-    oldest = min(oldest else @ended_at[i], @ended_at[i])
+    oldest = min(oldest else ended_at[i], ended_at[i])
   }
 
   oldest

@@ -1,9 +1,9 @@
 // Keeps track of each tile, and decides which updates to start. It has no clock and does no I/O.
 
-part cleaning, planner_rules, proofs/planner
+part cleaning, cleaning_rules, planner_rules, proofs/cleaning, proofs/planner
 
 import ./change { Change, change_between, harder }
-import ./geometry { Block, Length, Rect, tile_size }
+import ./geometry { Block, Length, Rect, avoids, tile_size }
 import ./merge { Region, are_apart }
 import ./pack { pack }
 import ./picture { Picture, level_in, locating }
@@ -46,8 +46,6 @@ pub type Planner {
 }
   claim @frame.width == @wanted.width and @frame.height == @wanted.height
   claim @frame.tiles.size == @states.size and @wanted.tiles.size == @states.size
-  claim @is_cleaning.size == @slots.areas.size
-  claim @ended_at.size == @states.size and every time in @ended_at { time <= @now }
   // No change is ever forgotten.
   claim every i, state in @states {
     if state.change is :unchanged { @frame.tiles[i] == @wanted.tiles[i] }
@@ -65,11 +63,21 @@ pub type Planner {
   claim @requests >= 0 and every state in @states { state.since <= @requests }
   claim every pub method { @keeps_the_line(old self) }
   claim @slots.areas.size >= 1 and (@has_news or @is_saturated())
+  // No cleaning is overlooked for want of news, or held up by one that has ended.
+  claim @ended_at.size == @states.size and every time in @ended_at { time <= @now }
+  claim @has_news or is_oldest_ghost(@known_oldest_ghost, @states, @ended_at, @cleaning)
+  claim @is_cleaning.size == @slots.areas.size
+    and every slot, area in @slots.areas { area is not none or not @is_cleaning[slot] }
   // Each kind of record is changed by only the methods that are named here.
   claim every pub method { @allowance == old @allowance }
   claim every pub method except [submit] { @wanted == old @wanted }
   claim every pub method except [plan] { @has_same_ink(old self) }
   claim every pub method except [plan, finish] { @slots.areas == old @slots.areas }
+  claim every pub method except [finish] {
+    @keeps_purposes(old self) and @ended_at == old @ended_at
+  }
+  claim every pub method except [set_cleaning] { @cleaning == old @cleaning }
+  claim every pub method except [report_time] { @now == old @now }
   claim every pub method except [request_flash] { @needs_no_new_flash(old self) }
   claim every pub method except [plan] {
     if (old self).knows_nothing() { @knows_nothing() }
@@ -94,6 +102,7 @@ pub fn Planner.new(
   claim every state in result.states { state.change is :reset }
   claim result.slots.areas.size == slots and result.slots.are_all_free()
   claim result.slot_count() == slots and result.knows_nothing()
+  claim result.cleaning is none
 
   states = List.filled(first.tiles.size, TileState {})
   ended_at = List<Time>.filled(first.tiles.size, 0)
@@ -166,11 +175,33 @@ pub fn Planner.plan(edit self, celsius: Int) -> List<Update> {
     drawing_pixels(old self, self, result, celsius)
   }
 
-  // Nothing is drawn more slowly than it has to be, so nothing flashes without a reason.
-  claim every update in result { (old self).has_no_quicker(update, celsius) }
+  // No change is drawn more slowly than it has to be, so nothing flashes without a reason. No slot
+  // is wasted, and the longest wait goes first.
+  claim @is_saturated() and every update in result {
+    @is_cleaning[update.slot]
+      or ((old self).has_no_quicker(update, celsius) and @had_its_turn(old self, update))
+  }
 
-  // No slot is wasted, and the longest wait goes first.
-  claim @is_saturated() and every update in result { @had_its_turn(old self, update) }
+  // A cleaning is for a due tile, touches only quiet ones, and takes no slot that a change could
+  // use.
+  claim every update in result {
+    if @is_cleaning[update.slot] {
+      (old self).flashes_quiet_tiles(update)
+        and @cleaned_in_turn(old self, update)
+        and @had_room_to_clean(old self)
+    }
+  }
+
+  // Cleanings come last, and a round has as many as it may.
+  claim every k in 1..result.size {
+    if @is_cleaning[result[k - 1].slot] { @is_cleaning[result[k].slot] }
+  }
+
+  claim (old self).is_in_a_round() or not @slots.have_one_to_spare() or @has_nothing_due()
+  claim not @could_clean() and not @may_have_updates()
+
+  // A page that's drawn and clean is left alone, however much time has passed.
+  claim if (old self).is_drawn_and_clean() { result.size == 0 }
 
   // If nothing was running, one round of updates draws all that's left.
   claim if (old self).slots.are_all_free() {
@@ -184,15 +215,31 @@ pub fn Planner.plan(edit self, celsius: Int) -> List<Update> {
 
   // If nothing else has happened, a tile has come due.
   @has_news = true
-  var updates = @start_changes(celsius)
-  updates.append(@start_cleanings(Climate.at(celsius)))
-  @known_oldest_ghost = @find_oldest_ghost()
+  spec before = self
+  changes = @start_changes(celsius)
+  spec between = self
+  cleanings = @start_cleanings(Climate.at(celsius))
+  proof joining_batches(before, between, self, changes, cleanings, Climate.at(celsius))
+  proof leaving_tiles_alone(before, between, changes, Climate.at(celsius))
+  proof leaving_tiles_alone(between, self, cleanings, Climate.at(celsius))
+  proof leaving_a_clean_page(before, between, self, changes, cleanings, Climate.at(celsius))
+  @known_oldest_ghost = find_oldest_ghost(@states, @ended_at, @cleaning)
   @has_news = false
-  updates
+  changes + cleanings
 }
 
 fn Planner.start_changes(edit self, celsius: Int) -> List<Update> {
   proved require @has_news
+  claim @took_slots(old self, result) and @recorded(old self, result, Climate.at(celsius))
+  claim every update in result { (old self).has_no_quicker(update, celsius) }
+  claim @is_saturated() and every update in result { @had_its_turn(old self, update) }
+  claim if (old self).slots.are_all_free() {
+    every state in @states { state.change is :unchanged }
+  }
+
+  claim @has_news and @has_same_clock(old self) and @is_cleaning == old @is_cleaning
+  claim never panics
+  claim terminates
 
   climate = Climate.at(celsius)
   var updates = List<Update>()
@@ -201,7 +248,7 @@ fn Planner.start_changes(edit self, celsius: Int) -> List<Update> {
     invariant every k in done..regions.size { @can_start(regions[k].block) }
     invariant @took_slots(old self, updates) and @recorded(old self, updates, climate)
     invariant every update in updates { (old self).is_quickest(update, climate) }
-    invariant @has_news and updates.size == done
+    invariant @has_news and updates.size == done and @is_cleaning == old @is_cleaning
     invariant @slots.free_count() == (old self).slots.free_count() - done
 
     slot = @slots.first_free() else break
@@ -220,6 +267,12 @@ fn Planner.start_changes(edit self, celsius: Int) -> List<Update> {
 pub fn Planner.finish(edit self, slot: Size) {
   require @running_area(slot) is not none
   claim @slots.areas == (old @slots.areas).with_item_at(slot, none)
+  claim @is_cleaning == (old @is_cleaning).with_item_at(slot, false)
+
+  // The pause starts again for just the tiles that the update covered.
+  claim (old @slots.areas)[slot] is some(ended) and every i, was in old @ended_at {
+    @ended_at[i] == if Block.covering(ended).has_tile(i, @frame.columns()) { @now } else { was }
+  }
 
   area = @slots.release(slot)
   @is_cleaning[slot] = false
@@ -232,7 +285,13 @@ pub fn Planner.finish(edit self, slot: Size) {
     @states[i].is_busy = false
   }
 
-  for i in covered { @ended_at[i] = @now }
+  for done, i in covered {
+    invariant every k, was in old @ended_at {
+      @ended_at[k] == if covered[..done].has(k) { @now } else { was }
+    }
+
+    @ended_at[i] = @now
+  }
 
   @has_news = true
 }
@@ -252,7 +311,17 @@ pub fn Planner.wear(self, area: Rect) -> Wear {
   claim @is_worst_wear(result, Block.covering(area))
 
   var worst = Wear {}
-  for i in @frame.tile_indexes(Block.covering(area)) { worst = worst.worst(@states[i].wear) }
+  covered = @frame.tile_indexes(Block.covering(area))
+  for done, i in covered {
+    invariant every k in covered[..done] { worst.worst(@states[k].wear) == worst }
+    invariant worst.quick_updates == 0
+      or any k in covered[..done] { @states[k].wear.quick_updates == worst.quick_updates }
+    invariant worst.ghost == 0 or any k in covered[..done] { @states[k].wear.ghost == worst.ghost }
+
+    worst = worst.worst(@states[i].wear)
+  }
+
+  prove Block.covering(area).has_tile(covered[0], @frame.columns())
   worst
 }
 
@@ -263,7 +332,8 @@ pub fn Planner.knows_nothing(self) -> Bool {
 
 // If this is false, `plan` would return nothing, so there's no need to read the temperature.
 pub fn Planner.may_have_updates(self) -> Bool {
-  claim result or @is_saturated()
+  claim result or (@is_saturated() and not @could_clean())
+  claim if result { @has_news or @could_clean() }
 
   (@has_news or (@has_due_tile() and @may_start_round())) and @slots.first_free() is not none
 }
@@ -277,7 +347,8 @@ pub fn Planner.is_idle(self) -> Bool {
   claim result
     == (@slots.are_all_free()
       and @frame == @wanted
-      and every state in @states { state.change is not :reset })
+      and every state in @states { state.change is not :reset }
+      and @has_nothing_due())
 
   @slots.are_all_free() and @states.all(state => state.change is :unchanged) and not @has_due_tile()
 }
@@ -332,7 +403,13 @@ fn Planner.start(
   claim result.slot == slot and Block.covering(result.area) == block
   claim @slots.areas == (old @slots.areas).with_item_at(slot, result.area)
   claim @recorded(old self, [result], climate) and @frame.is_whole_tiles(result.area)
-  claim (old self).is_quickest(result, climate)
+  claim if purpose is :cleaning {
+    result.waveform is :flash
+  } else {
+    (old self).is_quickest(result, climate)
+  }
+
+  claim @is_cleaning == (old @is_cleaning).with_item_at(slot, purpose is :cleaning)
   claim never panics
 
   covered = @frame.tile_indexes(block)

@@ -25,10 +25,16 @@ pub fn Slots.first_free(self) -> Size? { @areas.find_where(area => area is none)
 
 // A free slot that isn't the last free one, unless there's only one slot.
 pub fn Slots.first_spare(self) -> Size? {
+  claim (result is not none) == @have_one_to_spare()
+
   if @areas.size == 1 or @areas.count(area => area is none) > 1 { @first_free() } else { none }
 }
 
 pub spec fn Slots.free_count(self) -> Int { @areas.count(area => area is none) }
+
+pub spec fn Slots.have_one_to_spare(self) -> Bool {
+  @free_count() >= if @areas.size == 1 { 1 } else { 2 }
+}
 
 pub fn Slots.are_all_free(self) -> Bool { @areas.all(area => area is none) }
 

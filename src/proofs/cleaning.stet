@@ -1,0 +1,135 @@
+// Why a round of cleanings keeps its rules, and leaves those of the changes before it intact.
+
+part of planner
+
+// The block lies in the picture, and all its tiles are quiet.
+spec fn Planner.is_quiet_block(self, block: Block) -> Bool {
+  @can_start(block) and every i in 0..@states.size {
+    if block.has_tile(i, @frame.columns()) { @counts_as_quiet(i) }
+  }
+}
+
+spec fn Planner.is_due_in(self, block: Block) -> Bool {
+  any i in 0..@states.size { @counts_as_due(i) and block.has_tile(i, @frame.columns()) }
+}
+
+// Its time is that of the due tile in it that has been quiet longest.
+spec fn Planner.is_dated(self, patch: Patch) -> Bool {
+  (any i in 0..@states.size {
+    @counts_as_due(i) and patch.block.has_tile(i, @frame.columns()) and @ended_at[i] == patch.since
+  })
+    and every i in 0..@states.size {
+      if @counts_as_due(i) and patch.block.has_tile(i, @frame.columns()) {
+        patch.since <= @ended_at[i]
+      }
+    }
+}
+
+spec fn Planner.is_round_of(self, patches: [Patch]) -> Bool {
+  (every patch in patches { @is_quiet_block(patch.block) and @is_dated(patch) })
+    and (every j, first in patches {
+      every k, second in patches {
+        (j == k or not first.block.overlaps(second.block))
+          and (j > k or first.since <= second.since)
+      }
+    })
+    and every i in 0..@states.size {
+      if @counts_as_due(i) {
+        any patch in patches { patch.block.has_tile(i, @frame.columns()) }
+      }
+    }
+}
+
+// If a running update overlapped the block, the corner of their overlap would be a busy tile.
+proof fn clearing_the_slots(planner: Planner, block: Block) {
+  spec columns = planner.frame.columns()
+
+  require planner.frame.has_block(block)
+  require every i, state in planner.states { not (state.is_busy and block.has_tile(i, columns)) }
+
+  claim planner.slots.are_clear_of(block)
+
+  prove every area in planner.slots.areas {
+    if area is some(busy) { not Block.covering(busy).overlaps(block) }
+  } by {
+    if area is some(busy) and Block.covering(busy).overlaps(block) {
+      running = Block.covering(busy)
+      corner = max(running.top, block.top) * columns + max(running.left, block.left)
+      prove 0 <= corner < planner.states.size
+      prove running.has_tile(corner, columns) and block.has_tile(corner, columns)
+      prove planner.states[corner].is_busy
+    }
+  }
+}
+
+// The updates are the first of the patches.
+proof fn cleaning_in_turn(
+  before: Planner,
+  after: Planner,
+  patches: [Patch],
+  updates: [Update],
+  climate: Climate,
+) {
+  require before.is_round_of(patches), updates.size <= patches.size, after.has_same_clock(before)
+  require after.took_slots(before, updates), after.recorded(before, updates, climate)
+  require every k, update in updates { Block.covering(update.area) == patches[k].block }
+  claim every update in updates { after.cleaned_in_turn(before, update) }
+  claim if updates.size == patches.size { after.has_nothing_due() }
+
+  leaving_tiles_alone(before, after, updates, climate)
+
+  // A tile that's still due is in a patch that didn't start, which stands behind all that did.
+  prove every i in 0..after.states.size {
+    if after.counts_as_due(i) {
+      before.counts_as_due(i)
+        and every k in 0..updates.size { patches[k].since <= after.ended_at[i] }
+    }
+  }
+
+  prove every k, update in updates { after.cleaned_in_turn(before, update) } by {
+    prove before.is_dated(patches[k])
+  }
+}
+
+// A tile that isn't busy after some updates have started is under none of them.
+proof fn leaving_tiles_alone(before: Planner, after: Planner, updates: [Update], climate: Climate) {
+  require after.took_slots(before, updates), after.recorded(before, updates, climate)
+  claim every i, state in after.states {
+    state.is_busy
+      or (state == before.states[i]
+        and every update in updates { not update.covers_tile(i, after.frame.columns()) })
+  }
+}
+
+// Two batches of updates, one after the other, are recorded as one.
+proof fn joining_batches(
+  before: Planner,
+  between: Planner,
+  after: Planner,
+  first: [Update],
+  second: [Update],
+  climate: Climate,
+) {
+  require between.took_slots(before, first), between.recorded(before, first, climate)
+  require after.took_slots(between, second), after.recorded(between, second, climate)
+  claim after.took_slots(before, first + second)
+  claim after.recorded(before, first + second, climate)
+}
+
+// A first change would need a tile that's waiting, and a first cleaning one that's due.
+proof fn leaving_a_clean_page(
+  before: Planner,
+  between: Planner,
+  after: Planner,
+  changes: [Update],
+  cleanings: [Update],
+  climate: Climate,
+) {
+  require between.has_same_clock(before), between.recorded(before, changes, climate)
+  require every update in changes { between.had_its_turn(before, update) }
+  require every update in cleanings { after.cleaned_in_turn(between, update) }
+  claim if before.is_drawn_and_clean() { changes.size == 0 and cleanings.size == 0 }
+
+  prove if changes.size > 0 { between.had_its_turn(before, changes[0]) }
+  prove if cleanings.size > 0 { after.cleaned_in_turn(between, cleanings[0]) }
+}
