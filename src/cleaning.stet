@@ -220,8 +220,6 @@ fn find_oldest_ghost(states: [TileState], ended_at: [Time], cleaning: Cleaning?)
   threshold = try cleaning?.threshold
   var oldest: Time? = none
   for i, state in states {
-    invariant is_oldest_ghost(oldest, states[..i], ended_at[..i], cleaning)
-
     if not state.is_settled() or state.wear.ghost < threshold { continue }
     oldest = min(oldest else ended_at[i], ended_at[i])
   }

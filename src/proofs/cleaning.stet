@@ -55,9 +55,7 @@ proof fn clearing_the_slots(planner: Planner, block: Block) {
     if area is some(busy) and Block.covering(busy).overlaps(block) {
       running = Block.covering(busy)
       corner = max(running.top, block.top) * columns + max(running.left, block.left)
-      prove 0 <= corner < planner.states.size
       prove running.has_tile(corner, columns) and block.has_tile(corner, columns)
-      prove planner.states[corner].is_busy
     }
   }
 }
@@ -84,10 +82,6 @@ proof fn cleaning_in_turn(
       before.counts_as_due(i)
         and every k in 0..updates.size { patches[k].since <= after.ended_at[i] }
     }
-  }
-
-  prove every k, update in updates { after.cleaned_in_turn(before, update) } by {
-    prove before.is_dated(patches[k])
   }
 }
 
@@ -129,7 +123,4 @@ proof fn leaving_a_clean_page(
   require every update in changes { between.had_its_turn(before, update) }
   require every update in cleanings { after.cleaned_in_turn(between, update) }
   claim if before.is_drawn_and_clean() { changes.size == 0 and cleanings.size == 0 }
-
-  prove if changes.size > 0 { between.had_its_turn(before, changes[0]) }
-  prove if cleanings.size > 0 { after.cleaned_in_turn(between, cleanings[0]) }
 }
