@@ -1,9 +1,10 @@
 # epaper
 
 A refresh planner for electronic paper. Submit a picture whenever you like. The planner compares it
-with the panel a word at a time, merges the changes into a few rectangles, and runs them side by side
-in the panel's update slots. It tracks the ghosts that quick updates leave in each 16 by 16 tile, and
-flashes a tile that can't take another.
+with the panel a word at a time, merges the changes into a few rectangles, and runs them side by
+side in the panel's update slots. It tracks the ghosts that quick updates leave in each 16 by 16
+tile, and flashes a tile that can't take another. It can also clean them away while the page is
+being read.
 
 ## Using it
 
@@ -42,10 +43,57 @@ The demo draws ghosts building up and being cleaned:
 
     stet build demo/main.stet -o tmp/demo && tmp/demo
 
+## Cleaning during pauses
+
+Turn cleaning on, and tell the planner how much time passes, since it reads no clock. This loop
+sleeps between cleanings:
+
+```stet
+import local/epaper { Cleaning, Panel, Picture, Planner, black, white }
+import local/epaper/simulator { SimulatedPanel }
+
+fn main() {
+  var page = Picture(800, 600)
+  var planner = Planner(page, 4)
+  var panel = SimulatedPanel(800, 600, 4)
+  planner.set_cleaning(Cleaning { pause: 2s, threshold: 3 })
+
+  for level in [white, black, white] {
+    page.fill(page.bounds(), level)
+    planner.submit(page)
+    loop {
+      with Panel = edit panel { epaper.drive(edit planner) }
+
+      // Poll while there's work, and then sleep until the next cleaning, if there will be one.
+      nap = if planner.is_idle() { planner.next_cleaning() else break } else { 10ms }
+
+      // A device would sleep here, wake early for input, and report the time that really passed.
+      panel.advance(nap)
+      planner.report_time(nap)
+    }
+  }
+
+  Console.print("ghost points: {planner.wear(page.bounds()).ghost}")
+}
+```
+
+- A tile is *quiet* if nothing is running on it or waiting for it, and `pause` has passed since the
+  planner learned that its last update had ended. So report time before you `drive` or `finish`.
+- A quiet tile is *due* if it has `threshold` ghost points or more. Due tiles are merged into
+  rectangles of quiet tiles, and flashed. The planner isn't idle until that's done.
+- Changes go first, and cleaning leaves the last free slot for them, unless there's only one slot.
+  It goes in rounds: no cleaning starts while one from an earlier plan is running.
+- `next_cleaning()` is the time until a tile is due. It's zero if one is, and none if cleaning is
+  off or no tile will be. It leaves out tiles with something running or waiting.
+- `set_cleaning` can change the setting at any moment, and `set_cleaning(none)` turns it off, as it
+  is in a new planner. Time counts either way.
+- `wear(area)` gives the most `quick_updates` and the most `ghost` points of any tile that the area
+  touches.
+
 ## How a waveform is chosen
 
-A rectangle gets the first drive sequence that suits its changing pixels and the temperature, and
-that all its tiles can afford.
+A rectangle of changes gets the first drive sequence that suits its changing pixels and the
+temperature, and that all its tiles can afford.
 
 | Waveform | Changes it can make | Needs | Time | Ghost points |
 |-|-|-|-|-|
@@ -66,6 +114,10 @@ have 16 quick updates and 32 ghost points, unless you give `Planner` a third arg
 At 1872 by 1404 on one server core, submitting a picture takes about 0.1 ms, or 0.25 ms if every
 tile changes. Planning takes 0.01 ms for a dot, and 0.5 ms for every tile.
 
+Reporting time and polling take about 10 ns while nothing is new or due. Planning a round of
+cleanings takes 0.4 ms for a whole page, and 3 ms around 30 tiles that aren't quiet. A checkerboard
+of 5,000 such tiles takes 70 ms.
+
 ## What's proved, checked and tested
 
 Proved of the planner, for any size, number of slots and order of calls:
@@ -79,15 +131,23 @@ Proved of the planner, for any size, number of slots and order of calls:
   its ghost points to those that it changes. Only a flash clears either, and neither ever exceeds
   the allowance.
 - **The waveform.** It can take each of its pixels from the frame's old level to the new one, and it
-  isn't too cold for it. Any quicker one is ruled out by a tile of the rectangle: by its levels, its
-  wear, the cold, or a flash that it's due. A tile is due a flash only at first, or after a
-  `request_flash`.
-- **Taking turns.** `plan` leaves no slot free while a change could start. Each update draws a
-  change that has waited at least as long as any that's passed over, and a newer request goes behind
-  them all. If nothing is running, one round of updates draws all that's left.
+  isn't too cold for it. Unless the update is a cleaning, any quicker one is ruled out by a tile of
+  the rectangle: by its levels, its wear, the cold, or a flash that it's owed. A tile is owed a
+  flash only at first, or after a `request_flash`.
+- **Taking turns.** `plan` leaves no slot free while a change could start. Each update but a
+  cleaning draws a change that has waited at least as long as any that's passed over, and a newer
+  request goes behind them all. If nothing is running, one plan draws all the changes that are left.
+- **Cleaning.** A cleaning is a flash that covers a due tile, and only quiet ones. It starts only if
+  no change is left that could, and no cleaning from an earlier plan is running. It leaves a slot
+  free, unless there's only one. Within those limits a plan leaves no tile due, and each cleaning
+  has a due tile that has been quiet at least as long as any that's passed over.
+- **Sleeping.** A tile's pause is the reported time since the `finish` of its last update.
+  `next_cleaning` and `wear` are exact, and the planner isn't idle while a tile is due. If it's idle
+  with cleaning on and no next cleaning, every tile is below the threshold. `plan` then returns
+  nothing, however much time passes.
 - **No crash or hang.** `plan` never panics, and every loop ends. No index, sum or inner check can
-  fail in the planner, the pictures or `drive`, apart from a count of requests that lasts for 2^63
-  calls.
+  fail in the planner, the pictures or `drive`, apart from the count of requests and the sum of
+  reported time, which last for 2^63 calls or more.
 
 Proved of `drive`, whatever the panel answers:
 - It plans for the temperature that was just read, and sends those updates once each, in order, with
@@ -96,33 +156,37 @@ Proved of `drive`, whatever the panel answers:
 - It gives up a slot only when the panel says that the update is over. An area whose update was
   spoiled, unconfirmed or never sent is marked for a flash. It asks for no flash unless an update
   has gone wrong.
+- Once a plan has been made, it doesn't read the thermometer again until there's a new picture,
+  request or finished update, or a cleaning could start.
 
 Proved of pictures, at any size:
 - A new picture is all one level. `set` and `fill` give just those pixels the level, as `get` reads
   it.
-- `packed` gives exactly the area's levels, and `from_packed` reads exactly the buffer's. A buffer is
-  refused only if it's the wrong size.
+- `packed` gives exactly the area's levels, and `from_packed` reads exactly the buffer's. A buffer
+  is refused only if it's the wrong size.
 
 Where the proofs stop:
 - They're about what the panel is told. They take it that the panel draws what it confirms, and
   reports its slots truly. Without `drive`, it's up to you to start each update and call `finish`.
-- Each is about one call. That a change is drawn in the end also needs updates to end, and someone
-  to keep calling. That's tested in whole sessions.
+- Each is about one call. That a change is drawn in the end, or a ghost cleaned, also needs updates
+  to end, and someone to keep calling and reporting time. That's tested in whole sessions.
 - Running out of memory isn't covered.
 
 Checked at run time, with a panic if you get it wrong: a pixel or an area that you pass is inside
-the picture, an area isn't empty, a level is 0 to 15, and a slot that you `finish` is running.
+the picture, an area isn't empty, a level is 0 to 15, a slot that you `finish` is running, a pause
+or a reported time isn't negative, and a threshold is 1 or more.
 
 Only tested:
 - That the simulated panel ends up showing the picture, in random sessions with faults and restarts.
 - The table's times and ghost points. A separate ledger judges waveforms and wear, in sessions with
   up to 128 slots and 65,535 pixels on a side.
-- Where changes are cut apart to save time.
+- Where changes and cleanings are cut apart to save time, and the order of the cleanings in one
+  plan.
 - That pictures which look the same are equal, whatever their size.
 - The simulated panel itself. It panics on purpose if an update breaks its rules, or if it's asked
   about a slot that it doesn't have.
 
-`stet add` reports two calls of `panic`, eight unproved guards and one loop. Two of the guards are on
-the count of requests, and the rest and the panics are in the simulated panel. The loop is proved to
-end, which `stet prove deps` confirms. Your first `stet prove` or release takes about 20 seconds,
-since it repeats some of the package's proofs.
+`stet add` reports two calls of `panic`, nine unproved guards and one loop. Three of the guards are
+on the count of requests and the sum of time, and the rest and the panics are in the simulated
+panel. The loop is proved to end, which `stet prove deps` confirms. Your first `stet prove` or
+release takes about 30 seconds, since it repeats some of the package's proofs.

@@ -293,6 +293,20 @@ test "a spoiled or unconfirmed cleaning is flashed again, even if cleaning is no
   }
 }
 
+test "README.md's loop sleeps through the pause in one nap, and ends with no ghost" {
+  var (planner, panel) = ghosted_panel()
+  var long_naps = 0
+  loop {
+    with Panel = edit panel { drive(edit planner) }
+    nap = if planner.is_idle() { planner.next_cleaning() else break } else { 10ms }
+    if nap > 10ms { long_naps += 1 }
+    panel.advance(nap)
+    planner.report_time(nap)
+  }
+
+  expect long_naps == 1 and planner.wear(whole) == Wear {} and panel.brightness(0, 0) == 0
+}
+
 test "polling reads the thermometer only once a tile is due, and cleans nothing without it" {
   var (planner, panel) = ghosted_panel()
   readings = Panel.temperature.calls.size
