@@ -11,7 +11,7 @@ import ./slots { SlotCount, Slots, Update }
 import ./waveform { Allowance, Climate, Waveform, Wear, choose }
 
 // `change` takes the tile from the frame to the wanted picture, and has been waiting since request
-// number `since`. A tile starts out needing a flash, because nobody knows what it shows.
+// number `since`. By default a tile needs a flash, because nobody knows what it shows.
 data TileState {
   change: Change = :reset,
   is_busy: Bool = false,
@@ -115,6 +115,19 @@ pub fn Planner.new(
     slots: Slots(slots),
     is_cleaning: List.filled(slots, false),
   }
+}
+
+// An idle planner for a panel that already shows this picture. If in doubt of that, use `new`.
+// The picture doesn't tell what its tiles have been through, so each counts as having used up its
+// allowance, and the first update that covers it is a flash.
+pub fn Planner.wake(
+  take shown: Picture,
+  slots: SlotCount,
+  allowance: Allowance = Allowance {},
+) -> Planner {
+  wear = Wear { quick_updates: allowance.quick_updates, ghost: allowance.ghost }
+  states = List.filled(shown.tiles.size, TileState { change: :unchanged, wear })
+  Planner { ..Planner(shown, slots, allowance), states, has_news: false }
 }
 
 // Makes this the picture to show. Parts of earlier ones that haven't been started are skipped.
