@@ -73,9 +73,9 @@ pub fn drive(edit planner: Planner) fails PanelError uses Panel {
         and current.will_flash(area))
   }
 
-  // A new planner starts nothing until the panel has said that every slot is at rest.
+  // A new or woken planner starts nothing until the panel has said that every slot is at rest.
   claim before Panel.start(_, _) {
-    if (old planner).knows_nothing() {
+    if (old planner).needs_panel_at_rest() {
       every slot in 0..(old planner).slot_count() { has_ended(slot) }
     }
   }
@@ -110,7 +110,7 @@ pub fn drive(edit planner: Planner) fails PanelError uses Panel {
   claim if succeeds {
     collect_ended returned _
       and ((planner.is_saturated() and not planner.could_clean())
-        or (planner.knows_nothing() and last Panel.status(_) returned :busy))
+        or (planner.needs_panel_at_rest() and last Panel.status(_) returned :busy))
   }
 
   claim fails
@@ -123,7 +123,7 @@ pub fn drive(edit planner: Planner) fails PanelError uses Panel {
   if not planner.may_have_updates() { return }
 
   // After a restart, the panel may still be running an earlier planner's updates.
-  if planner.knows_nothing() and not is_at_rest(planner.slot_count()) { return }
+  if planner.needs_panel_at_rest() and not is_at_rest(planner.slot_count()) { return }
   :celsius(celsius) = Panel.temperature() else fail :no_temperature
   updates = planner.plan(celsius)
   start_all(edit planner, updates)
@@ -145,7 +145,7 @@ spec fn keeps_running(before: Planner, after: Planner) -> Bool {
 
 fn collect_ended(edit planner: Planner) fails PanelError {
   claim keeps_running(old planner, planner)
-  claim if (old planner).knows_nothing() { planner.knows_nothing() }
+  claim if (old planner).needs_panel_at_rest() { planner.needs_panel_at_rest() }
   claim fails == (last Panel.status(_) returned answer and answer is not (:free | :busy | :spoiled))
 
   // Each running slot is asked about, and none is kept once its update is over.

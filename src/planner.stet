@@ -43,6 +43,8 @@ pub type Planner {
   has_news: Bool = true,
   // What `find_oldest_ghost` would return, unless there's news. It keeps that polling free.
   known_oldest_ghost: Time? = none,
+  // Whether it was woken, and has had nothing to plan since.
+  is_just_woken: Bool = false,
 }
   claim @frame.width == @wanted.width and @frame.height == @wanted.height
   claim @frame.tiles.size == @states.size and @wanted.tiles.size == @states.size
@@ -80,7 +82,7 @@ pub type Planner {
   claim every pub method except [report_time] { @now == old @now }
   claim every pub method except [request_flash] { @needs_no_new_flash(old self) }
   claim every pub method except [plan] {
-    if (old self).knows_nothing() { @knows_nothing() }
+    @is_just_woken == old @is_just_woken and if (old self).knows_nothing() { @knows_nothing() }
   }
 
 pub data WrongSize { panel_width: Length, panel_height: Length }
@@ -119,7 +121,8 @@ pub fn Planner.new(
 
 // An idle planner for a panel that already shows this picture. If in doubt of that, use `new`.
 // The picture doesn't tell what its tiles have been through, so each counts as having used up its
-// allowance, and the first update that covers it is a flash.
+// allowance, and the first update that covers it is a flash. As with `new`, if you call `plan`
+// yourself, first wait for any updates that an earlier planner left running.
 pub fn Planner.wake(
   take shown: Picture,
   slots: SlotCount,
@@ -127,7 +130,7 @@ pub fn Planner.wake(
 ) -> Planner {
   wear = Wear { quick_updates: allowance.quick_updates, ghost: allowance.ghost }
   states = List.filled(shown.tiles.size, TileState { change: :unchanged, wear })
-  Planner { ..Planner(shown, slots, allowance), states, has_news: false }
+  Planner { ..Planner(shown, slots, allowance), states, has_news: false, is_just_woken: true }
 }
 
 // Makes this the picture to show. Parts of earlier ones that haven't been started are skipped.
@@ -228,6 +231,7 @@ pub fn Planner.plan(edit self, celsius: Int) -> List<Update> {
 
   // If nothing else has happened, a tile has come due.
   @has_news = true
+  @is_just_woken = false
   spec before = self
   changes = @start_changes(celsius)
   spec between = self
@@ -342,6 +346,9 @@ pub fn Planner.wear(self, area: Rect) -> Wear {
 pub fn Planner.knows_nothing(self) -> Bool {
   @slots.are_all_free() and @states.all(state => state.change is :reset)
 }
+
+// Whether the panel may still be running an earlier planner's updates, as it may after a restart.
+pub fn Planner.needs_panel_at_rest(self) -> Bool { @is_just_woken or @knows_nothing() }
 
 // If this is false, `plan` would return nothing, so there's no need to read the temperature.
 pub fn Planner.may_have_updates(self) -> Bool {

@@ -107,6 +107,38 @@ test "polling a woken planner leaves the panel alone while nothing is new" {
   expect Panel.status.calls.size + Panel.temperature.calls.size + Panel.start.calls.size == 0
 }
 
+test "a woken planner waits for an update that the one before it left running" {
+  var planner = Planner(page_with([]), 4), panel = SimulatedPanel(160, 160, 4)
+  with Panel = edit panel { drive(edit planner) }
+
+  planner = Planner.wake(planner.frame, 4)
+  with Panel = edit panel { drive(edit planner) }
+  planner.submit(page_with([a]))
+  expect settle(edit planner, edit panel).map(update => update.area) == [whole, a]
+}
+
+test "a woken planner starts nothing while a slot's status is unknown" {
+  var planner = Planner(page_with([]), 4), panel = SimulatedPanel(160, 160, 4)
+  settle(edit planner, edit panel)
+
+  planner = woken()
+  planner.submit(page_with([a]))
+  Panel.status.answer_next(each(:failed, :timed_out))
+  with Panel = edit panel { expect drive(edit planner) fails :no_status }
+  expect panel.running() == []
+  expect settle(edit planner, edit panel).map(update => update.area) == [a]
+}
+
+test "a woken planner doesn't wait for its own updates" {
+  var planner = woken(), panel = SimulatedPanel(160, 160, 4)
+  for page in [page_with([a]), page_with([a, b])] {
+    planner.submit(page)
+    with Panel = edit panel { drive(edit planner) }
+  }
+
+  expect panel.running().map(update => update.area) == [a, b]
+}
+
 test "a tile that's woken for every change stays within its allowance" {
   allowance = Allowance { quick_updates: 2 }
   var planner = Planner(Picture(16, 16), 4, allowance), panel = SimulatedPanel(16, 16, 4)
