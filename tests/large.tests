@@ -36,6 +36,19 @@ fn Session.new(width: Int, height: Int, slots: Int, allowance: Allowance) -> Ses
   session
 }
 
+// The books are reopened with every tile's allowance used up, as NOTES.md has it.
+fn Session.wake(edit self) {
+  @set_cleaning(none)
+  @expect_to_settle()
+  @planner = Planner.wake(@page, @running.size, @ledger.allowance)
+  @rested = List.filled(@rested.size, 0s)
+  Allowance { quick_updates, ghost } = @ledger.allowance
+  for edit account in @ledger.accounts {
+    account.quick_updates = quick_updates
+    account.ghost = ghost
+  }
+}
+
 fn Session.draw(edit self, area: Rect, level: Int) {
   @page.fill(area, level)
   @planner.submit(@page)
@@ -258,6 +271,26 @@ test "cleaning keeps its rules among changes, sleeps and new settings" (seed: u3
       3..=14 => session.sleep(rng.below(5) * 100ms)
       15..=24 => session.finish(rng.below(slots))
       25..=34 => session.plan(celsius)
+      else => session.act(edit rng, celsius)
+    }
+
+    session.judge_answers(random_area(edit rng, session.page.bounds()))
+  }
+
+  session.expect_to_come_clean()
+}
+
+test "a woken planner's plans keep the same rules" (seed: u32) {
+  set_time_limit(120s)
+  var rng = random.new(seed)
+  allowance = Allowance { quick_updates: u16(rng.below(12)), ghost: u16(rng.below(32)) }
+  var session = Session(1 + rng.below(250), 1 + rng.below(200), 1 + rng.below(8), allowance)
+  celsius = random_celsius(edit rng)
+  for step in 0..90 {
+    if step % 30 == 0 { session.wake() }
+    match rng.below(30) {
+      0 => session.set_cleaning(random_cleaning(edit rng))
+      1..=5 => session.sleep(rng.below(5) * 100ms)
       else => session.act(edit rng, celsius)
     }
 

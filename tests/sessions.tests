@@ -71,6 +71,21 @@ fn Session.restart(edit self) {
   @ledger.doubt(@page.bounds())
 }
 
+// The program finishes drawing, powers down, and carries on from its packed frame. The panel and
+// the ledger keep their wear.
+fn Session.sleep_and_wake(edit self) {
+  cleaning = @planner.cleaning
+  @planner.set_cleaning(none)
+  @panel.advance(10s)
+  @run(10s)
+  @run(0s)
+  expect @planner.is_idle()
+
+  shown = Picture.from_packed(@page.width, @page.height, @planner.frame.packed(@page.bounds()))
+  @planner = Planner.wake(shown, @planner.slot_count(), @planner.allowance)
+  @planner.set_cleaning(cleaning)
+}
+
 // Most marks are small and black or white, so that slots run side by side and tiles wear out.
 fn Session.scribble(edit self, edit rng: Rng) {
   for _ in 0..=rng.below(4) {
@@ -96,6 +111,25 @@ fn Session.act(edit self, edit rng: Rng) {
     22 => @run(10ms, :loses_status(rng.below(slots)))
     else => @run(rng.below(500) * 1ms)
   }
+}
+
+fn Session.expect_to_come_clean(edit self, edit rng: Rng) {
+  threshold = 1 + rng.below(4)
+  @planner.set_cleaning(Cleaning { pause: rng.below(3) * 1s, threshold })
+
+  // One round draws all that's left, and each later one cleans a tile or more.
+  for _ in 0..2 * @ledger.accounts.size + 4 {
+    if @planner.is_idle() and @planner.next_cleaning() is none { break }
+    @run(10s)
+  }
+
+  expect @planner.is_idle() and @panel.shown() == @page
+  expect @panel.most_quick_updates <= @planner.allowance.quick_updates
+  expect @ledger.accounts.all(account => account.ghost < threshold)
+
+  @run(24h)
+  @run(0s)
+  expect @planner.is_idle()
 }
 
 test "the rules hold through random pictures, weather, faults and restarts" (seed: u32) {
@@ -126,21 +160,21 @@ test "they hold with cleaning on too, and the ghosts are gone in the end" (seed:
     session.act(edit rng)
   }
 
-  // One round draws all that's left, and each later one cleans a tile or more.
-  threshold = 1 + rng.below(4)
-  session.planner.set_cleaning(Cleaning { pause: rng.below(3) * 1s, threshold })
-  for _ in 0..2 * session.ledger.accounts.size + 4 {
-    if session.planner.is_idle() and session.planner.next_cleaning() is none { break }
-    session.run(10s)
+  session.expect_to_come_clean(edit rng)
+}
+
+test "they hold however often the program wakes, and older ghosts are cleaned too" (seed: u32) {
+  set_time_limit(120s)
+  var rng = random.new(seed)
+  allowance = Allowance { quick_updates: u16(rng.below(6)), ghost: u16(rng.below(30)) }
+  var session = Session(1 + rng.below(130), 1 + rng.below(70), 1 + rng.below(5), allowance)
+  if rng.chance(0.3) { session.planner.set_cleaning(random_cleaning(edit rng)) }
+  for _ in 0..10 {
+    for _ in 0..rng.below(20) { session.act(edit rng) }
+    session.sleep_and_wake()
   }
 
-  expect session.planner.is_idle() and session.panel.shown() == session.page
-  expect session.panel.most_quick_updates <= allowance.quick_updates
-  expect session.ledger.accounts.all(account => account.ghost < threshold)
-
-  session.run(24h)
-  session.run(0s)
-  expect session.planner.is_idle()
+  session.expect_to_come_clean(edit rng)
 }
 
 test "the page around a blinking cursor is cleaned" {
