@@ -103,7 +103,7 @@ pub fn Planner.new(
   claim result.wanted == old first and result.allowance == allowance
   claim every state in result.states { state.change is :reset }
   claim result.slots.areas.size == slots and result.slots.are_all_free()
-  claim result.slot_count() == slots and result.knows_nothing()
+  claim result.slot_count() == slots and result.knows_nothing() and result.needs_panel_at_rest()
   claim result.cleaning is none
 
   states = List.filled(first.tiles.size, TileState {})
@@ -128,6 +128,19 @@ pub fn Planner.wake(
   slots: SlotCount,
   allowance: Allowance = Allowance {},
 ) -> Planner {
+  claim result.frame == old shown and result.wanted == old shown and result.allowance == allowance
+  claim result.slot_count() == slots and result.cleaning is none
+  claim result.is_idle() and not result.may_have_updates() and result.needs_panel_at_rest()
+
+  // Whatever wear a tile had within the allowance, waking forgives none of it.
+  claim every state in result.states {
+    every earlier: Wear {
+      if earlier.is_within(allowance) {
+        earlier.quick_updates <= state.wear.quick_updates and earlier.ghost <= state.wear.ghost
+      }
+    }
+  }
+
   wear = Wear { quick_updates: allowance.quick_updates, ghost: allowance.ghost }
   states = List.filled(shown.tiles.size, TileState { change: :unchanged, wear })
   Planner { ..Planner(shown, slots, allowance), states, has_news: false, is_just_woken: true }
