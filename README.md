@@ -36,12 +36,62 @@ four-bit frame buffer with `Picture.from_packed`. `planner.request_flash(area)` 
 For real hardware, provide the three operations of the `Panel` port in epaper.stet.
 `frame.packed(update.area)` gives the bytes to send. Or do without the port: start each update that
 `planner.plan(celsius)` returns, with pixels from `planner.frame`, and call `planner.finish(slot)`
-when it ends. After a restart, let the panel finish what it was doing before the first `plan`, as
-`drive` does.
+when it ends. After a restart or on waking, let the panel finish what it was doing before you
+`plan`, as `drive` does.
 
 The demo draws ghosts building up and being cleaned:
 
     stet build demo/main.stet -o tmp/demo && tmp/demo
+
+## Powering down between updates
+
+The panel keeps its picture without power. `Planner.wake` makes an idle planner from that picture,
+so that only the tiles which then change are drawn. It takes slots and an allowance as `Planner`
+does. This clock keeps nothing but packed bytes from one minute to the next:
+
+```stet
+import local/epaper { Panel, Picture, Planner, Rect, black }
+import local/epaper/simulator { SimulatedPanel }
+
+fn main() {
+  var panel = SimulatedPanel(800, 600, 4)
+  var saved: List<u8>? = none  // On a device, this is in storage that outlasts the power.
+
+  for minute in 1..=3 {
+    var page = Picture(800, 600)
+    page.fill(Rect { x: 40, y: 40, width: 10 * minute, height: 30 }, black)
+
+    // Erase the bytes before drawing, so that a power cut can't leave stale ones behind.
+    var planner = match saved.take() {
+      some(bytes) => Planner.wake(Picture.from_packed(800, 600, bytes), 4)
+      none => Planner(page, 4)
+    }
+
+    planner.submit(page)
+    while not planner.is_idle() {
+      with Panel = edit panel { epaper.drive(edit planner) }
+      panel.advance(10ms)
+    }
+
+    // The planner is idle, so it's safe to save its frame and power down.
+    saved = planner.frame.packed(page.bounds())
+    Console.print("minute {minute} shown: {panel.shown() == page}")
+  }
+}
+```
+
+- **Save the frame only while `is_idle()` is true.** Until then it may have pixels that the panel
+  hasn't drawn yet, or has failed to draw.
+- **The bytes are good only until the next update starts,** even a cleaning. Erase them before that,
+  and write new ones so that a power cut leaves all of them or none.
+- The planner takes your word for what the panel shows, and won't mend a tile that you were wrong
+  about. If the bytes are missing or in doubt, use `Planner(page, slots)`, which flashes everything.
+- The picture doesn't tell how worn its tiles are, so each counts as having used up its allowance,
+  and `wear` says so. The first update that covers a tile after waking is therefore a flash, of just
+  that update's rectangle. After that the tile gets quick updates as usual.
+- Cleaning starts off. If you turn it on, with a threshold that's within the allowance, every tile
+  that hasn't been flashed since waking is cleaned after the pause. So leave it off if you wake
+  often.
 
 ## Cleaning during pauses
 
@@ -133,7 +183,7 @@ Proved of the planner, for any size, number of slots and order of calls:
 - **The waveform.** It can take each of its pixels from the frame's old level to the new one, and it
   isn't too cold for it. Unless the update is a cleaning, any quicker one is ruled out by a tile of
   the rectangle: by its levels, its wear, the cold, or a flash that it's owed. A tile is owed a
-  flash only at first, or after a `request_flash`.
+  flash only at first, unless the planner was woken, or after a `request_flash`.
 - **Taking turns.** `plan` leaves no slot free while a change could start. Each update but a
   cleaning draws a change that has waited at least as long as any that's passed over, and a newer
   request goes behind them all. If nothing is running, one plan draws all the changes that are left.
@@ -142,9 +192,13 @@ Proved of the planner, for any size, number of slots and order of calls:
   free, unless there's only one. Within those limits a plan leaves no tile due, and each cleaning
   has a due tile that has been quiet at least as long as any that's passed over.
 - **Sleeping.** A tile's pause is the reported time since the `finish` of its last update.
-  `next_cleaning` and `wear` are exact, and the planner isn't idle while a tile is due. If it's idle
-  with cleaning on and no next cleaning, every tile is below the threshold. `plan` then returns
-  nothing, however much time passes.
+  `next_cleaning` and `wear` are exact, by the planner's records, and the planner isn't idle while a
+  tile is due. If it's idle with cleaning on and no next cleaning, every tile is below the
+  threshold. `plan` then returns nothing, however much time passes.
+- **Waking.** A woken planner is idle, with cleaning off, and the picture that it was given is its
+  frame and the last one submitted. Submit that picture, and it's still idle and plans nothing.
+  Each tile starts with the most wear that the allowance permits. Submit another picture, and the
+  first plan draws all of it that differs, with flashes only.
 - **No crash or hang.** `plan` never panics, and every loop ends. No index, sum or inner check can
   fail in the planner, the pictures or `drive`, apart from the count of requests and the sum of
   reported time, which last for 2^63 calls or more.
@@ -152,7 +206,8 @@ Proved of the planner, for any size, number of slots and order of calls:
 Proved of `drive`, whatever the panel answers:
 - It plans for the temperature that was just read, and sends those updates once each, in order, with
   the frame's pixels. It fails only if the panel gives a bad answer.
-- With a new planner, it starts nothing until the panel has said that every slot is at rest.
+- With a new or woken planner, it starts nothing until the panel has said that every slot is at
+  rest.
 - It gives up a slot only when the panel says that the update is over. An area whose update was
   spoiled, unconfirmed or never sent is marked for a flash. It asks for no flash unless an update
   has gone wrong.
@@ -168,6 +223,7 @@ Proved of pictures, at any size:
 Where the proofs stop:
 - They're about what the panel is told. They take it that the panel draws what it confirms, and
   reports its slots truly. Without `drive`, it's up to you to start each update and call `finish`.
+- They take it that the picture which you wake with is what the panel shows.
 - Each is about one call. That a change is drawn in the end, or a ghost cleaned, also needs updates
   to end, and someone to keep calling and reporting time. That's tested in whole sessions.
 - Running out of memory isn't covered.
@@ -177,7 +233,9 @@ the picture, an area isn't empty, a level is 0 to 15, a slot that you `finish` i
 or a reported time isn't negative, and a threshold is 1 or more.
 
 Only tested:
-- That the simulated panel ends up showing the picture, in random sessions with faults and restarts.
+- That the simulated panel ends up showing the picture, in random sessions with faults, restarts
+  and waking, and that its tiles stay within the allowance from one waking to the next.
+- That a woken planner's pauses count from waking, until a tile's first update.
 - The table's times and ghost points. A separate ledger judges waveforms and wear, in sessions with
   up to 128 slots and 65,535 pixels on a side.
 - Where changes and cleanings are cut apart to save time, and the order of the cleanings in one
