@@ -61,6 +61,7 @@ pub type Planner {
   }
   claim every i, state in @states { state.is_busy == @slots.drive_tile(i, @frame.columns()) }
   claim every state in @states { state.wear.is_within(@allowance) }
+  claim if @is_just_woken { @slots.are_all_free() }
   // No change loses its place in line, or is overlooked for want of news.
   claim @requests >= 0 and every state in @states { state.since <= @requests }
   claim every pub method { @keeps_the_line(old self) }
@@ -259,7 +260,7 @@ pub fn Planner.plan(edit self, celsius: Int) -> List<Update> {
 }
 
 fn Planner.start_changes(edit self, celsius: Int) -> List<Update> {
-  proved require @has_news
+  proved require @has_news, not @is_just_woken
   claim @took_slots(old self, result) and @recorded(old self, result, Climate.at(celsius))
   claim every update in result { (old self).has_no_quicker(update, celsius) }
   claim @is_saturated() and every update in result { @had_its_turn(old self, update) }
@@ -361,7 +362,14 @@ pub fn Planner.knows_nothing(self) -> Bool {
 }
 
 // Whether the panel may still be running an earlier planner's updates, as it may after a restart.
-pub fn Planner.needs_panel_at_rest(self) -> Bool { @is_just_woken or @knows_nothing() }
+pub fn Planner.needs_panel_at_rest(self) -> Bool {
+  claim if @is_just_woken or @knows_nothing() { result }
+
+  // A planner never waits for updates of its own.
+  claim if result { @slots.are_all_free() }
+
+  @is_just_woken or @knows_nothing()
+}
 
 // If this is false, `plan` would return nothing, so there's no need to read the temperature.
 pub fn Planner.may_have_updates(self) -> Bool {
@@ -432,7 +440,7 @@ fn Planner.start(
   climate: Climate,
 ) -> Update {
   proved require slot < @slots.areas.size, @slots.areas[slot] is none, @can_start(block)
-  proved require @has_news
+  proved require @has_news, not @is_just_woken
   claim result.slot == slot and Block.covering(result.area) == block
   claim @slots.areas == (old @slots.areas).with_item_at(slot, result.area)
   claim @recorded(old self, [result], climate) and @frame.is_whole_tiles(result.area)
