@@ -180,15 +180,15 @@ Proved of the planner, for any size, number of slots and order of calls:
 - **The allowance.** Each quick update adds one to the count of every tile that it covers, and adds
   its ghost points to those that it changes. Only a flash clears either, and neither ever exceeds
   the allowance.
-- **The waveform.** It can take each of its pixels from the frame's old level to the new one, and it
-  isn't too cold for it. Unless the update is a cleaning, any quicker one is ruled out by a tile of
-  the rectangle: by its levels, its wear, the cold, or a flash that it's owed. A tile is owed a
-  flash only at first, unless the planner was woken, or after a `request_flash`.
+- **The waveform.** Each update's waveform can draw its pixels, and works at that temperature.
+  Except for a cleaning, it's the quickest that the rectangle's levels, its wear and the cold allow,
+  or a flash if one of its tiles is owed one. Only `Planner(…)` and `request_flash` leave a tile
+  owed a flash.
 - **Taking turns.** `plan` leaves no slot free while a change could start. Each update but a
   cleaning draws a change that has waited at least as long as any that's passed over, and a newer
   request goes behind them all. If nothing is running, one plan draws all the changes that are left.
 - **Cleaning.** A cleaning is a flash that covers a due tile, and only quiet ones. It starts only if
-  no change is left that could, and no cleaning from an earlier plan is running. It leaves a slot
+  no waiting change can start, and no cleaning from an earlier plan is running. It leaves a slot
   free, unless there's only one. Within those limits a plan leaves no tile due, and each cleaning
   has a due tile that has been quiet at least as long as any that's passed over.
 - **Sleeping.** A tile's pause is the reported time since the `finish` of its last update.
@@ -205,9 +205,10 @@ Proved of the planner, for any size, number of slots and order of calls:
 
 Proved of `drive`, whatever the panel answers:
 - It plans for the temperature that was just read, and sends those updates once each, in order, with
-  the frame's pixels. It fails only if the panel gives a bad answer.
-- With a new or woken planner, it starts nothing until the panel has said that every slot is at
-  rest.
+  the frame's pixels. It fails only if the panel gives a bad answer, or none within 5 seconds, or if
+  your task is canceled.
+- With a new or woken planner, it starts nothing until the panel has said that each of that
+  planner's slots is at rest.
 - It gives up a slot only when the panel says that the update is over. An area whose update was
   spoiled, unconfirmed or never sent is marked for a flash. It asks for no flash unless an update
   has gone wrong.
@@ -224,8 +225,12 @@ Where the proofs stop:
 - They're about what the panel is told. They take it that the panel draws what it confirms, and
   reports its slots truly. Without `drive`, it's up to you to start each update and call `finish`.
 - They take it that the picture which you wake with is what the panel shows.
-- Each is about one call. That a change is drawn in the end, or a ghost cleaned, also needs updates
-  to end, and someone to keep calling and reporting time. That's tested in whole sessions.
+- They're about one planner. If you restart with fewer slots, an update that's still running in one
+  of the others can be overlapped. If you wake with a smaller allowance, a tile may be more worn
+  than `wear` says, and cleaning may miss it.
+- They don't say that a change is drawn in the end, or a ghost cleaned. That's tested in whole
+  sessions. It needs you to keep calling and reporting time, and the panel to confirm and end its
+  updates. An area that always takes over 5 seconds to load is flashed again and again by `drive`.
 - Running out of memory isn't covered.
 
 Checked at run time, with a panic if you get it wrong: a pixel or an area that you pass is inside
@@ -238,8 +243,9 @@ Only tested:
 - That a woken planner's pauses count from waking, until a tile's first update.
 - The table's times and ghost points. A separate ledger judges waveforms and wear, in sessions with
   up to 128 slots and 65,535 pixels on a side.
-- Where changes and cleanings are cut apart to save time, and the order of the cleanings in one
-  plan.
+- That rectangles are small and few, so that the rest of the panel is left alone, even after waking.
+  Around a tile that's busy or isn't quiet, there can be more than are needed (see REVIEWS.md).
+- The order of the cleanings in one plan.
 - That pictures which look the same are equal, whatever their size.
 - The simulated panel itself. It panics on purpose if an update breaks its rules, or if it's asked
   about a slot that it doesn't have.
