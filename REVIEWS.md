@@ -54,3 +54,48 @@ I saw each of these. They follow from rules that look deliberate, but could hurt
 5. **`is_idle()` isn't as cheap as other polling.** On an idle planner it takes 4 µs at 1872 by 1408,
    and 19 µs at twice those sides. README.md's loops call it on every pass, while its 10 ns, and
    NOTES.md's "look at no tile", hold only if it doesn't count as polling.
+
+## 2027-01-06, at 3a7dd9f
+
+I found one more bug, which causes needless flashes. The picture still ends up right.
+
+Tried, from a separate project, where the review above didn't look:
+- 36,000 random plans with nothing running, against a separate model of NOTES.md's rule for cutting
+  and README.md's table. Every waveform was right, and the only cuts that were missed are the bug's.
+- Two minutes each of typing, handwriting, full-screen noise and page turns beside a blinking
+  cursor, with 1 to 16 slots, and cleaning on and off. No change waited over 1.3 s to start.
+- 7,747 calls of `drive` on a panel that really waits, with deadlines that made 1,370 of them fail,
+  and now and then the planner's own frame submitted. The picture and the allowance always held.
+- The demo, and the benchmark at 1 by 1, with a side of 65,535, and with bad arguments.
+
+### Bug
+
+**1. A worn tile that doesn't change gets the changes around it flashed, up to the whole panel,
+where a cut would draw them quickly.** NOTES.md says "Changes share a rectangle unless cutting it in
+two saves an eighth of its area times its drive time, and a few tiles more."
+- Input: wake with a white picture of 800 by 600, with 4 slots, at 20 °C. Draw and finish 384x600 at
+  (0, 0) in black, and then 384x600 at (416, 0). Each is a flash, so both columns now have no wear.
+  Submit the white picture, and plan.
+- Right answer: two `animation`s, one for each column, done in 120 ms. That cut saves 86% of the
+  area times the drive time, and all four slots are free. It's what the planner does if it's given
+  one column, plans, and is then given the other.
+- What it did: one flash of all 800 by 600, which takes 800 ms.
+- It happens without waking too. On a white panel of 800 by 600, with 4 slots, whose first flash has
+  finished, draw and finish the tile at (400, 288) 16 times, at levels 7 and 8 in turn. Then submit
+  a picture that's black but for that tile, which stays at 8. One cut, at x = 400, would save 42%,
+  but the whole panel flashes, even with 16 slots. If that tile turns black too, the plan is three
+  `animation`s and a flash of just 16 by 304.
+- With slots to spare, 586 of 18,000 random plans by woken planners missed a cut that the rule asks
+  for. None of the 18,000 by planners made the old way did.
+
+### For the owner to decide
+
+I saw both. They follow from rules that look deliberate.
+1. **One slot whose status can't be read freezes the whole panel.** With 4 slots, start an update in
+   slot 0, and have `Panel.status(0)` answer `failed` from then on. Change a distant tile. In 6,000
+   calls `drive` started nothing, though three slots were free. It drew the tile once slot 0
+   answered again. Should it use the other slots before it reports the failure?
+2. **With one or two slots, a small animation keeps the whole page from being cleaned.** Set a pause
+   of 2 s and a threshold of 3, draw 400x400 in black, and then change one distant tile every 50 ms.
+   After 60 s the square still has its ghosts, even with the second slot free all along. With three
+   slots it's cleaned.
