@@ -4,7 +4,7 @@
 - Should a caller be able to save the tiles' wear along with the picture? A picture doesn't say how worn its tiles are, and taking them as fresh would break rules 3 and 7: a clock that wakes for each change would never flash its digits. So here a woken planner takes every tile as fully worn. The price is that such a clock flashes the digits that change every time, and that turning cleaning on after waking flashes the whole panel once.
 
 ## Rules that must always hold
-1. Once the panel is idle, it shows exactly the last picture that I submitted. After waking, that holds if I gave the true picture.
+1. Once the panel is idle, it shows exactly the last picture that I submitted, however slow the link, and whichever calls were cut short. After waking, that holds if I gave the true picture.
 2. Overlapping areas are never driven at the same time, and a slot runs one update at a time.
 3. No tile gets more than its allowance of quick updates without a cleaning flash, however often I wake.
 4. No area gets a drive sequence that can't draw its gray levels, or that it's too cold for.

@@ -39,6 +39,10 @@ For real hardware, provide the three operations of the `Panel` port in epaper.st
 when it ends. After a restart or on waking, let the panel finish what it was doing before you
 `plan`, as `drive` does.
 
+`drive` gives each update 5 minutes to load and start, and the temperature and each slot's status 5
+seconds. A start that's cut short, by that limit or by your own deadline, is unconfirmed even if the
+panel then answers `started`. The call fails with `not_started`, and a later one flashes the area.
+
 The demo draws ghosts building up and being cleaned:
 
     stet build demo/main.stet -o tmp/demo && tmp/demo
@@ -205,8 +209,8 @@ Proved of the planner, for any size, number of slots and order of calls:
 
 Proved of `drive`, whatever the panel answers:
 - It plans for the temperature that was just read, and sends those updates once each, in order, with
-  the frame's pixels. It fails only if the panel gives a bad answer, or none within 5 seconds, or if
-  your task is canceled.
+  the frame's pixels. It fails only if the panel gives a bad answer, or none in time, or if your
+  task is canceled.
 - With a new or woken planner, it starts nothing until the panel has said that each of that
   planner's slots is at rest.
 - It gives up a slot only when the panel says that the update is over. An area whose update was
@@ -230,7 +234,7 @@ Where the proofs stop:
   than `wear` says, and cleaning may miss it.
 - They don't say that a change is drawn in the end, or a ghost cleaned. That's tested in whole
   sessions. It needs you to keep calling and reporting time, and the panel to confirm and end its
-  updates. An area that always takes over 5 seconds to load is flashed again and again by `drive`.
+  updates. An area that always takes over 5 minutes to load is flashed again and again by `drive`.
 - Running out of memory isn't covered.
 
 Checked at run time, with a panic if you get it wrong: a pixel or an area that you pass is inside

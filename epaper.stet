@@ -38,8 +38,9 @@ pub const white: picture.Level = picture.white
 pub port Panel {
   temperature() within 5s -> celsius(Int) | failed
 
-  // Loads the update's area from the frame, and starts to drive it. It doesn't wait for the ink.
-  start(update: Update, frame: Picture) within 5s -> started | failed
+  // Loads the update's area from the frame, and starts to drive it. It doesn't wait for the ink,
+  // but a large area can take minutes to load over a slow link.
+  start(update: Update, frame: Picture) within 5m -> started | failed
 
   // A slot is `spoiled` if its last update was cut short, and `free` if it has never had one.
   status(slot: Size) within 5s -> free | busy | spoiled | failed
