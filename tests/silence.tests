@@ -1,6 +1,10 @@
 // Driving a panel that won't give the status of some slots, as a caller sees it.
+import random
+import sim
+import tasks
 import ../epaper { Panel, Picture, Planner, Rect, Update, black, drive }
 import ../simulator { SimulatedPanel }
+import ../src/samples { rect }
 
 const a = Rect { x: 0, y: 0, width: 16, height: 16 }
 const b = Rect { x: 144, y: 144, width: 16, height: 16 }
@@ -79,4 +83,96 @@ test "a planner that has begun drawing flashes the whole panel without asking a 
   device.planner.request_flash(whole)
   device.run([3])
   expect device.panel.running() == [Update { slot: 0, area: whole, waveform: :flash }]
+}
+
+test "silent slots hold up nothing that another slot could draw" (seed: u32) {
+  var rng = random.new(seed), marks = List<Rect>(), silent = List<Int>()
+  slots = 1 + rng.below(5)
+  var device = Device(400, 1, slots)
+  for _ in 0..60 {
+    match rng.below(12) {
+      0 => device.planner.request_flash(device.planner.wanted.bounds())
+      1 => device.panel.spoil(rng.below(slots))
+      2 | 3 => silent = List.filled_by(rng.below(3), _ => rng.below(slots))
+      4 => marks.clear()
+      5..=8 => marks.push(rect(rng.below(400), 0, 1, 1))
+      else => device.panel.advance(rng.below(1200) * 1ms)
+    }
+
+    device.submit(marks)
+    held = silent.filter_map(slot => device.planner.running_area(slot).map(area => (slot, area)))
+    var has_failed = false
+    device.run(silent) catch :no_status { has_failed = true }
+    expect has_failed == (held.size > 0)
+
+    // The planner holds what the panel is running and what the silent slots had, and nothing else.
+    taken = held + device.panel.running().map(update => (Int(update.slot), update.area))
+    for slot in 0..slots {
+      expect device.planner.running_area(slot) == Map.of_pairs(taken).get(slot)
+    }
+
+    expect held.all(((slot, area)) => device.planner.running_area(slot) == area)
+    expect device.planner.plan(20) == []
+  }
+
+  device.settle()
+}
+
+test "every kind of missing status lets the others carry on, and outranks a later failure" {
+  var device = with_two_changes_waiting()
+  Panel.status.answer_next(each(:failed, :timed_out, :malformed, :cut_short(:free)))
+  later = each("nothing", "temperature", "start")
+  if later == "temperature" { Panel.temperature.answer_next(:failed) }
+  if later == "start" { Panel.start.answer_next(:failed) }
+  expect device.run() fails :no_status
+  expect device.planner.running_area(0) == a
+  expect device.panel.running().size == if later == "nothing" { 2 } else { 1 }
+  device.settle()
+}
+
+test "a canceled call stops at once" {
+  var device = with_two_changes_waiting()
+  readings = Panel.temperature.calls.size
+  Panel.status.answer_next(:canceled)
+  expect device.run() fails :no_status
+  expect Panel.temperature.calls.size == readings and device.planner.running_area(1) is none
+}
+
+// It waits for each status until it's interrupted.
+type Hang {}
+
+Hang is Panel {
+  forward temperature, start
+
+  fn status(self, _slot: Size) -> Panel.status {
+    _ = tasks.sleep(1h)
+    :canceled
+  }
+}
+
+test "a status that hangs holds up a change for 5 seconds, unless the caller's deadline is first" {
+  sim.set_max_delay(0ms)
+  var device = with_two_changes_waiting()
+  deadline = each(1s, 1m)
+  began = Clock.monotonic()
+  with Panel = edit device.panel {
+    with Panel = Hang {} {
+      expect tasks.limit_waits(deadline, () => drive(edit device.planner)) fails :no_status
+    }
+  }
+
+  expect Clock.monotonic() - began == min(deadline, 5s)
+  expect (device.planner.running_area(1) == b) == (deadline > 5s)
+  expect device.settle().all(update => update.waveform is :animation)
+}
+
+test "a new or woken planner starts nothing while any one slot is silent" {
+  var device = Device()
+  page = Picture(160, 160)
+  device.planner = if each(true, false) { Planner(page, 4) } else { Planner.wake(page, 4) }
+  device.submit([b])
+  silent = each(0..4)
+  for _ in 0..3 { expect device.run([silent]) fails :no_status }
+  expect device.panel.running() == []
+  expect device.settle().size == 1
 }
