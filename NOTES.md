@@ -12,12 +12,13 @@
 6. Cleaning never touches a tile that isn't quiet, and never takes a slot that a waiting change could use.
 7. With cleaning on, if I stop submitting and let time pass, every tile ends below the threshold, and then nothing flashes again.
 8. Waking, and submitting the picture that the panel already shows, starts no update.
+9. A slot whose status can't be read keeps its area to itself and, once the planner has begun drawing, holds up no change that another slot could draw.
 
 ## Other rules that a user would notice
 - A planner that's made from a first picture draws it with a flash of the whole panel, since nobody knows what it showed before.
 - A planner that's woken takes the caller's word for what the panel shows, even if a slot reports a spoiled update. It starts idle, and that picture is its frame and the last one submitted.
 - A woken planner counts each tile as having used up its allowance, of both quick updates and ghost points, and reports that as its wear. So the first update that covers a tile is a flash. If cleaning is turned on, with a threshold that's within the allowance, a tile that hasn't been flashed since is due a pause after waking.
-- With either kind of planner, `drive` first waits until the panel reports each of the planner's slots at rest, in case the program has just restarted.
+- With either kind of planner, `drive` first waits until the panel reports each of the planner's slots at rest, in case the program has just restarted. From its first plan on, it asks only about the slots that it's using.
 - A picture's sides are 1 to 65,535 pixels, and needn't be whole tiles. Rectangles are whole tiles, cut off at the panel's edge.
 - A change that's replaced before its update starts is never shown. A running update is never interrupted.
 - A quick update counts against every tile that it covers, even one that doesn't change.

@@ -43,6 +43,11 @@ when it ends. After a restart or on waking, let the panel finish what it was doi
 seconds. A start that's cut short, by that limit or by your own deadline, is unconfirmed even if the
 panel then answers `started`. The call fails with `not_started`, and a later one flashes the area.
 
+A slot whose status can't be read counts as still running, and keeps its area. `drive` collects the
+other slots, starts what it can, and then fails with `no_status`, even if something else has failed
+since. So keep calling it. A canceled call stops at once, and a new or woken planner starts nothing
+until all its slots are known to be at rest.
+
 The demo draws ghosts building up and being cleaned:
 
     stet build demo/main.stet -o tmp/demo && tmp/demo
@@ -213,6 +218,8 @@ Proved of `drive`, whatever the panel answers:
   task is canceled.
 - With a new or woken planner, it starts nothing until the panel has said that each of that
   planner's slots is at rest.
+- A running slot whose status can't be read doesn't stop it from collecting the others, or from
+  starting all that it can. It fails with `no_status` exactly when a status was missing.
 - It gives up a slot only when the panel says that the update is over. An area whose update was
   spoiled, unconfirmed or never sent is marked for a flash. It asks for no flash unless an update
   has gone wrong.

@@ -61,6 +61,8 @@ PanelError is Shown {
 
 // Collects the updates that have ended, and starts those that can. Call it every few milliseconds
 // while the planner isn't idle. A failure loses nothing: later calls redraw what's in doubt.
+// A slot whose status can't be read counts as still running. The call carries on with the others,
+// unless it's canceled, and then fails with `no_status`, whatever else has failed.
 pub fn drive(edit planner: Planner) fails PanelError uses Panel {
   claim planner.wanted == old planner.wanted and planner.allowance == old planner.allowance
   claim planner.cleaning == old planner.cleaning and Planner.report_time never called
@@ -107,20 +109,27 @@ pub fn drive(edit planner: Planner) fails PanelError uses Panel {
       or (last Panel.start(_, _) returned answer and answer is not :started)
   }
 
-  // It starts all that it can, unless it has to wait for the panel to rest, or gets a bad answer.
-  claim if succeeds {
+  // It starts all that it can, even beside a silent slot, unless it has to wait for the panel to
+  // rest, is canceled, or gets some other bad answer.
+  claim if not was_stopped() {
     collect_ended returned _
       and ((planner.is_saturated() and not planner.could_clean())
         or (planner.needs_panel_at_rest() and last Panel.status(_) returned :busy))
   }
 
-  claim fails
-    == (collect_ended failed _
-      or is_at_rest failed _
-      or start_all failed _
-      or (last Panel.temperature returned answer and answer is not :celsius(_)))
+  claim if is_at_rest called { (old planner).needs_panel_at_rest() }
+  claim fails == (was_stopped() or collect_ended returned false)
+  claim (fails :no_status) == lacks_a_status()
 
-  collect_ended(edit planner)
+  has_every_status = collect_ended(edit planner)
+  start_waiting(edit planner) catch problem {
+    if has_every_status { fail problem }
+  }
+
+  if not has_every_status { fail :no_status }
+}
+
+fn start_waiting(edit planner: Planner) fails PanelError {
   if not planner.may_have_updates() { return }
 
   // After a restart, the panel may still be running an earlier planner's updates.
@@ -128,6 +137,18 @@ pub fn drive(edit planner: Planner) fails PanelError uses Panel {
   :celsius(celsius) = Panel.temperature() else fail :no_temperature
   updates = planner.plan(celsius)
   start_all(edit planner, updates)
+}
+
+// Whether the call was canceled, or got a bad answer about anything but a running slot.
+spec fn was_stopped() -> Bool {
+  collect_ended failed _
+    or is_at_rest failed _
+    or start_all failed _
+    or (last Panel.temperature returned answer and answer is not :celsius(_))
+}
+
+spec fn lacks_a_status() -> Bool {
+  any Panel.status(_) returned answer { answer is not (:free | :busy | :spoiled) }
 }
 
 // Whether the panel has said that this slot's update is over.
@@ -144,10 +165,12 @@ spec fn keeps_running(before: Planner, after: Planner) -> Bool {
   }
 }
 
-fn collect_ended(edit planner: Planner) fails PanelError {
+// Returns whether the panel gave the status of every running slot. It fails only if it's canceled.
+fn collect_ended(edit planner: Planner) -> Bool fails PanelError {
   claim keeps_running(old planner, planner)
-  claim if (old planner).needs_panel_at_rest() { planner.needs_panel_at_rest() }
-  claim fails == (last Panel.status(_) returned answer and answer is not (:free | :busy | :spoiled))
+  claim planner.needs_panel_at_rest() == (old planner).needs_panel_at_rest()
+  claim if Panel.status returned :canceled { fails :no_status } else { succeeds }
+  claim if succeeds { result == not lacks_a_status() }
 
   // Each running slot is asked about, and none is kept once its update is over.
   claim every Panel.status(slot) returned answer {
@@ -156,25 +179,34 @@ fn collect_ended(edit planner: Planner) fails PanelError {
 
   claim if succeeds {
     every slot in 0..planner.slot_count() {
-      planner.running_area(slot) is none or Panel.status(slot) returned :busy
+      planner.running_area(slot) is none or Panel.status(slot) returned _
     }
   }
 
+  var has_every_status = true
   for slot in 0..planner.slot_count() {
     area = planner.running_area(slot) else continue
     match Panel.status(slot) {
       :busy => continue
       :free => {}
       :spoiled => planner.request_flash(area)
-      :failed | :timed_out | :canceled | :malformed | :cut_short(_) => fail :no_status
+      :canceled => fail :no_status
+
+      // If the caller's deadline was the cause, the next operation is canceled at once.
+      :failed | :timed_out | :malformed | :cut_short(_) => {
+        has_every_status = false
+        continue
+      }
     }
 
     planner.finish(slot)
   }
+
+  has_every_status
 }
 
 fn is_at_rest(slot_count: Size) -> Bool fails PanelError {
-  claim fails == (last Panel.status(_) returned answer and answer is not (:free | :busy | :spoiled))
+  claim if lacks_a_status() { fails :no_status } else { succeeds }
   claim if succeeds {
     if result {
       every slot in 0..slot_count { has_ended(slot) }
@@ -209,6 +241,7 @@ fn start_all(edit planner: Planner, updates: [Update]) fails PanelError {
   claim planner.frame == (old planner).frame
   claim every Panel.start(_, frame) returned _ { frame == planner.frame }
   claim fails == (last Panel.start(_, _) returned answer and answer is not :started)
+  claim succeeds or fails :not_started
   claim if succeeds {
     identical(planner, old planner) and Panel.start.calls.size == updates.size
   }

@@ -68,7 +68,7 @@ fn Planner.may_start_round(self) -> Bool {
 
 // Starts a round of cleanings, in the slots that the changes have left.
 fn Planner.start_cleanings(edit self, climate: Climate) -> List<Update> {
-  proved require @has_news, not @is_just_woken
+  proved require @has_news, @has_begun
   claim @took_slots(old self, result) and @recorded(old self, result, climate)
   claim every update in result {
     @is_cleaning[update.slot]

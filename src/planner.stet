@@ -43,8 +43,8 @@ pub type Planner {
   has_news: Bool = true,
   // What `find_oldest_ghost` would return, unless there's news. It keeps that polling free.
   known_oldest_ghost: Time? = none,
-  // Whether it was woken, and has had nothing to plan since.
-  is_just_woken: Bool = false,
+  // Whether it has had anything to plan since it was made or woken.
+  has_begun: Bool = false,
 }
   claim @frame.width == @wanted.width and @frame.height == @wanted.height
   claim @frame.tiles.size == @states.size and @wanted.tiles.size == @states.size
@@ -61,7 +61,7 @@ pub type Planner {
   }
   claim every i, state in @states { state.is_busy == @slots.drive_tile(i, @frame.columns()) }
   claim every state in @states { state.wear.is_within(@allowance) }
-  claim if @is_just_woken { @slots.are_all_free() }
+  claim @has_begun or @slots.are_all_free()
   // No change loses its place in line, or is overlooked for want of news.
   claim @requests >= 0 and every state in @states { state.since <= @requests }
   claim every pub method { @keeps_the_line(old self) }
@@ -83,7 +83,7 @@ pub type Planner {
   claim every pub method except [report_time] { @now == old @now }
   claim every pub method except [request_flash] { @needs_no_new_flash(old self) }
   claim every pub method except [plan] {
-    @is_just_woken == old @is_just_woken and if (old self).knows_nothing() { @knows_nothing() }
+    @has_begun == old @has_begun and if (old self).knows_nothing() { @knows_nothing() }
   }
 
 pub data WrongSize { panel_width: Length, panel_height: Length }
@@ -144,7 +144,7 @@ pub fn Planner.wake(
 
   wear = Wear { quick_updates: allowance.quick_updates, ghost: allowance.ghost }
   states = List.filled(shown.tiles.size, TileState { change: :unchanged, wear })
-  Planner { ..Planner(shown, slots, allowance), states, has_news: false, is_just_woken: true }
+  Planner { ..Planner(shown, slots, allowance), states, has_news: false }
 }
 
 // Makes this the picture to show. Parts of earlier ones that haven't been started are skipped.
@@ -233,6 +233,9 @@ pub fn Planner.plan(edit self, celsius: Int) -> List<Update> {
   // A page that's drawn and clean is left alone, however much time has passed.
   claim if (old self).is_drawn_and_clean() { result.size == 0 }
 
+  // Once it has started an update, it never waits for the panel to rest again.
+  claim if result.size > 0 or old @has_begun { not @needs_panel_at_rest() }
+
   // If nothing was running, one round of updates draws all that's left.
   claim if (old self).slots.are_all_free() {
     every state in @states { state.change is :unchanged }
@@ -245,7 +248,7 @@ pub fn Planner.plan(edit self, celsius: Int) -> List<Update> {
 
   // If nothing else has happened, a tile has come due.
   @has_news = true
-  @is_just_woken = false
+  @has_begun = true
   spec before = self
   changes = @start_changes(celsius)
   spec between = self
@@ -260,7 +263,7 @@ pub fn Planner.plan(edit self, celsius: Int) -> List<Update> {
 }
 
 fn Planner.start_changes(edit self, celsius: Int) -> List<Update> {
-  proved require @has_news, not @is_just_woken
+  proved require @has_news, @has_begun
   claim @took_slots(old self, result) and @recorded(old self, result, Climate.at(celsius))
   claim every update in result { (old self).has_no_quicker(update, celsius) }
   claim @is_saturated() and every update in result { @had_its_turn(old self, update) }
@@ -363,12 +366,10 @@ pub fn Planner.knows_nothing(self) -> Bool {
 
 // Whether the panel may still be running an earlier planner's updates, as it may after a restart.
 pub fn Planner.needs_panel_at_rest(self) -> Bool {
-  claim if @is_just_woken or @knows_nothing() { result }
-
   // A planner never waits for updates of its own.
   claim if result { @slots.are_all_free() }
 
-  @is_just_woken or @knows_nothing()
+  not @has_begun
 }
 
 // If this is false, `plan` would return nothing, so there's no need to read the temperature.
@@ -440,7 +441,7 @@ fn Planner.start(
   climate: Climate,
 ) -> Update {
   proved require slot < @slots.areas.size, @slots.areas[slot] is none, @can_start(block)
-  proved require @has_news, not @is_just_woken
+  proved require @has_news, @has_begun
   claim result.slot == slot and Block.covering(result.area) == block
   claim @slots.areas == (old @slots.areas).with_item_at(slot, result.area)
   claim @recorded(old self, [result], climate) and @frame.is_whole_tiles(result.area)

@@ -130,14 +130,6 @@ test "every kind of missing status lets the others carry on, and outranks a late
   device.settle()
 }
 
-test "a canceled call stops at once" {
-  var device = with_two_changes_waiting()
-  readings = Panel.temperature.calls.size
-  Panel.status.answer_next(:canceled)
-  expect device.run() fails :no_status
-  expect Panel.temperature.calls.size == readings and device.planner.running_area(1) is none
-}
-
 // It waits for each status until it's interrupted.
 type Hang {}
 
@@ -148,6 +140,21 @@ Hang is Panel {
     _ = tasks.sleep(1h)
     :canceled
   }
+}
+
+test "a canceled call stops at once" {
+  var device = with_two_changes_waiting()
+  readings = Panel.temperature.calls.size
+  with Panel = edit device.panel {
+    with Panel = Hang {} {
+      expect tasks.cancel_when(
+        () => drive(edit device.planner),
+        () => { _ = tasks.sleep(1s) },
+      ) fails :no_status
+    }
+  }
+
+  expect Panel.temperature.calls.size == readings and device.planner.running_area(1) is none
 }
 
 test "a status that hangs holds up a change for 5 seconds, unless the caller's deadline is first" {
