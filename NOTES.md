@@ -13,6 +13,7 @@
 7. With cleaning on, if I stop submitting and let time pass, every tile ends below the threshold, and then nothing flashes again.
 8. Waking, and submitting the picture that the panel already shows, starts no update.
 9. A slot whose status can't be read keeps its area to itself and, once the planner has begun drawing, holds up no change that another slot could draw.
+10. In a plan that leaves a slot free, no rectangle of changes starts whole if cutting it in two would really save an eighth of its area times its drive time, and a few tiles more.
 
 ## Other rules that a user would notice
 - A planner that's made from a first picture draws it with a flash of the whole panel, since nobody knows what it showed before.
@@ -23,7 +24,7 @@
 - A change that's replaced before its update starts is never shown. A running update is never interrupted.
 - A quick update counts against every tile that it covers, even one that doesn't change.
 - A worn tile isn't flashed until an update covers it, a flash is requested or a cleaning takes it in. Its whole rectangle then flashes.
-- Changes share a rectangle unless cutting it in two saves an eighth of its area times its drive time, and a few tiles more. So changes scattered all over the panel become one update.
+- Changes share a rectangle unless a cut saves as much as rule 10 says, so changes scattered all over the panel become one update. The cut that saves most is made first. Area is in whole tiles, and drive time is README.md's figure for the waveform that a rectangle would get, counting the unchanged tiles that it covers. The few tiles are four, at 120 ms.
 - Changes are merged into at most as many rectangles as there are slots, unless it takes more to get around running updates. The one that has waited longest starts first.
 - A requested flash waits its turn like any other change. A tile that's changed again while it waits keeps its place.
 - If an update is spoiled or its start isn't confirmed, its area is drawn again with a flash. After an unconfirmed start, so are those of the updates that were to start after it. That's a requested flash even if the update was a cleaning, so it may take the last free slot, and doesn't hold up the next round.

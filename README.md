@@ -142,6 +142,7 @@ fn main() {
   rectangles of quiet tiles, and flashed. The planner isn't idle until that's done.
 - Changes go first, and cleaning leaves the last free slot for them, unless there's only one slot.
   It goes in rounds: no cleaning starts while one from an earlier plan is running.
+- **With one or two slots, a constant animation can hold off cleaning,** however small it is.
 - `next_cleaning()` is the time until a tile is due. It's zero if one is, and none if cleaning is
   off or no tile will be. It leaves out tiles with something running or waiting.
 - `set_cleaning` can change the setting at any moment, and `set_cleaning(none)` turns it off, as it
@@ -165,6 +166,16 @@ temperature, and that all its tiles can afford.
 Times and ghosts are twice these below 15 °C, and three times below 5 °C. Between flashes a tile may
 have 16 quick updates and 32 ghost points, unless you give `Planner` a third argument, such as
 `Allowance { quick_updates: 5, ghost: 10 }`.
+
+## How rectangles are chosen
+
+Changes share a rectangle unless cutting it in two saves an eighth of its area times its drive time,
+and a few tiles more. That goes by the waveform that each rectangle would really get, counting the
+unchanged tiles that it covers. The cuts that save most are made first, until there are as many
+rectangles as slots.
+
+- **Changes that no single cut helps share one rectangle, even if it flashes.** So after waking, a
+  thin border flashes everything inside it.
 
 ## Speed
 

@@ -63,7 +63,11 @@ pub fn Block.of_tile(column: GridLine, row: GridLine) -> Block {
   Block { left: column, top: row, right: column + 1, bottom: row + 1 }
 }
 
-pub fn Block.tile_count(self) -> Int { (@right - @left) * (@bottom - @top) }
+pub fn Block.width(self) -> Int { @right - @left }
+
+pub fn Block.height(self) -> Int { @bottom - @top }
+
+pub fn Block.tile_count(self) -> Int { @width() * @height() }
 
 pub fn Block.overlaps(self, other: Block) -> Bool {
   @left < other.right and other.left < @right and @top < other.bottom and other.top < @bottom

@@ -94,7 +94,7 @@ pub fn merge(
   groups.map(group => group.region)
 }
 
-fn box_around(tiles: [Region]) -> Region {
+pub fn box_around(tiles: [Region]) -> Region {
   require tiles.size > 0
   claim result.fits(tiles)
 

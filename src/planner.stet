@@ -8,6 +8,7 @@ import ./merge { Region, are_apart }
 import ./pack { pack }
 import ./picture { Picture, level_in, locating }
 import ./slots { SlotCount, Slots, Update }
+import ./tally { Tally }
 import ./waveform { Allowance, Climate, Waveform, Wear, choose }
 
 // `change` takes the tile from the frame to the wanted picture, and has been waiting since request
@@ -403,16 +404,31 @@ fn Planner.waiting_regions(self, climate: Climate) -> List<Region> {
   claim if @slots.are_all_free() { result.size <= @slots.areas.size }
 
   var tiles = @ready_tiles()
+  if tiles.is_empty() { return [] }
   spec ready = tiles
+
+  // A region knows only the tiles that change. The others matter just if they're spent.
+  spent = @spent_tiles(merge.box_around(tiles).block)
 
   // The limit counts busy slots too. Squeezing distant changes into the last free slot would wear
   // and block everything between them, to save a short wait.
   regions = merge.merge(edit tiles, @slots.blocks(), @slots.areas.size, region => {
+    if spent.count(region.block) > 0 { return Waveform.flash.base_time }
     choose(region.change, region.wear, climate, @allowance).base_time
   })
 
   proof lining_up(self, ready, regions)
   regions.sorted_by(region => region.since)
+}
+
+// The tiles in the box that have no quick update left, so that any rectangle over one flashes. Busy
+// ones are left out, since no rectangle will cover them.
+fn Planner.spent_tiles(self, box: Block) -> Tally {
+  proved require @frame.has_block(box)
+
+  Tally(@states, @frame.columns(), box, state => {
+    not state.is_busy and state.wear.quick_updates >= @allowance.quick_updates
+  })
 }
 
 // The tiles that have a change waiting, and aren't being driven.
@@ -489,7 +505,7 @@ fn Planner.start(
   update
 }
 
-// Merging only saw the tiles that change. This also looks at the others that an update covers.
+// The quickest waveform that every one of these tiles can take, whether or not it changes.
 fn Planner.waveform_for(self, covered: [Size], climate: Climate) -> Waveform {
   claim every i in covered {
     @states[i].wear_at_stake().can_afford(result, climate, @allowance)
