@@ -1,5 +1,5 @@
 // How changes and cleanings are cut into rectangles, as a caller sees it.
-import ../epaper { Picture, Planner, Rect, Update, Waveform, black }
+import ../epaper { Cleaning, Picture, Planner, Rect, Update, Waveform, black }
 import ../src/samples { rect }
 
 // An idle planner whose panel is white.
@@ -53,4 +53,27 @@ test "a page is drawn quickly around a worn tile that doesn't change" {
   updates = planner.plan(20)
   expect updates.size == 4 and planner.frame == page
   expect updates.all(update => update.waveform is :animation and not update.area.overlaps(worn))
+}
+
+const in_the_way = rect(112, 96, 16, 16)
+const three_areas = [rect(0, 80, 48, 48), rect(64, 32, 96, 16), rect(64, 128, 64, 16)]
+
+test "areas that a running tile doesn't touch are drawn whole" {
+  var planner = settled(160, 160)
+  submit(edit planner, [in_the_way])
+  _ = planner.plan(20)
+  submit(edit planner, three_areas)
+  expect_one_each(planner.plan(20), :animation, three_areas)
+}
+
+test "areas that a fresh tile doesn't touch are cleaned whole, in one round" {
+  var planner = settled(160, 160)
+  submit(edit planner, three_areas)
+  run_round(edit planner)
+  planner.report_time(2s)
+  submit(edit planner, [in_the_way])
+  run_round(edit planner)
+  planner.set_cleaning(Cleaning { pause: 2s, threshold: 3 })
+  expect_one_each(run_round(edit planner), :flash, three_areas)
+  expect planner.is_idle() and planner.next_cleaning() == 2s
 }
