@@ -1,4 +1,5 @@
 // How changes and cleanings are cut into rectangles, as a caller sees it.
+import random { Rng }
 import ../epaper { Cleaning, Picture, Planner, Rect, Update, Waveform, black }
 import ../src/samples { rect }
 
@@ -76,4 +77,67 @@ test "areas that a fresh tile doesn't touch are cleaned whole, in one round" {
   planner.set_cleaning(Cleaning { pause: 2s, threshold: 3 })
   expect_one_each(run_round(edit planner), :flash, three_areas)
   expect planner.is_idle() and planner.next_cleaning() == 2s
+}
+
+fn is_inside(inner: Rect, outer: Rect) -> Bool {
+  outer.has(inner.x, inner.y) and outer.has(inner.right() - 1, inner.bottom() - 1)
+}
+
+// Whether the two overlap, or the second lies along the right or the bottom side of the first.
+fn runs_into(first: Rect, second: Rect) -> Bool {
+  Rect { ..first, width: first.width + 1 }.overlaps(second)
+    or Rect { ..first, height: first.height + 1 }.overlaps(second)
+}
+
+// Up to `count` solid areas on a panel of 160 by 160, none of which covers the tile.
+fn random_areas(edit rng: Rng, count: Int, tile: Rect) -> List<Rect> {
+  var areas = List<Rect>()
+  for _ in 0..100 {
+    (x, y) = (rng.below(10), rng.below(10))
+    area = rect(16 * x, 16 * y, 16 + 16 * rng.below(10 - x), 16 + 16 * rng.below(10 - y))
+    if areas.any(other => runs_into(area, other) or runs_into(other, area)) { continue }
+    if areas.size < count and not area.overlaps(tile) { areas.push(area) }
+  }
+
+  areas
+}
+
+fn lies_among(tile: Rect, areas: [Rect]) -> Bool {
+  areas.any(area => area.x <= tile.x)
+    and areas.any(area => area.y <= tile.y)
+    and areas.any(area => area.right() > tile.x)
+    and areas.any(area => area.bottom() > tile.y)
+}
+
+// Each area is a rectangle of one level, so drawing it in pieces would save nothing.
+test "solid areas around a tile in the way are drawn and cleaned whole" (seed: u32) {
+  var rng = random.new(seed)
+  slots = 2 + rng.below(7)
+  tile = rect(32 + 16 * rng.below(6), 32 + 16 * rng.below(6), 16, 16)
+  areas = random_areas(edit rng, slots - rng.below(2), tile)
+  if not lies_among(tile, areas) { return }
+
+  var planner = settled(160, 160, slots)
+  is_cleaning = each(false, true)
+  if is_cleaning {
+    submit(edit planner, areas)
+    run_round(edit planner)
+    planner.report_time(2s)
+  }
+
+  submit(edit planner, [tile])
+  _ = planner.plan(20)
+  if is_cleaning {
+    planner.finish(0)
+    planner.set_cleaning(Cleaning { pause: 2s, threshold: 3 })
+  } else {
+    submit(edit planner, areas)
+  }
+
+  updates = planner.plan(20)
+  for area in areas {
+    is_whole = updates.any(update => is_inside(area, update.area))
+    is_waiting = not updates.any(update => update.area.overlaps(area))
+    expect is_whole or (is_waiting and areas.size == slots)
+  }
 }
