@@ -25,7 +25,8 @@
 - A quick update counts against every tile that it covers, even one that doesn't change.
 - A worn tile isn't flashed until an update covers it, a flash is requested or a cleaning takes it in. Its whole rectangle then flashes.
 - Changes share a rectangle unless a cut saves as much as rule 10 says, so changes scattered all over the panel become one update. The cut that saves most is made first. Area is in whole tiles, and drive time is README.md's figure for the waveform that a rectangle would get, counting the unchanged tiles that it covers. The few tiles are four, at 120 ms.
-- Changes are merged into at most as many rectangles as there are slots, unless it takes more to get around running updates. The one that has waited longest starts first.
+- Changes are merged into at most as many rectangles as there are slots, unless getting around running updates leaves more. The one that has waited longest starts first.
+- An area is a group of changed tiles that could start, joined along their sides. If the boxes around the areas overlap neither each other nor a running update, and are no more than the slots, busy ones included, no area is split to get around running updates. Cuts that save time are still made. The same goes for due tiles, around tiles that aren't quiet. For other shapes there may be more rectangles than the fewest possible.
 - A requested flash waits its turn like any other change. A tile that's changed again while it waits keeps its place.
 - If an update is spoiled or its start isn't confirmed, its area is drawn again with a flash. After an unconfirmed start, so are those of the updates that were to start after it. That's a requested flash even if the update was a cleaning, so it may take the last free slot, and doesn't hold up the next round.
 - No temperature is refused. Keeping a panel within its rated range is up to the caller.
@@ -34,7 +35,7 @@
 - Cleaning is off in a new or woken planner. Its pause (zero or more) and threshold (one ghost point or more) can be set, changed or turned off at any moment.
 - Time is what the caller reports, however much that is. It counts whether cleaning is on or off.
 - A tile is quiet if nothing is running on it or waiting for it, and the pause has passed since the planner learned that its last update had ended. With cleaning on, a quiet tile is due if its ghost points are at or above the threshold.
-- Due tiles are merged as changes are, into at most as many rectangles as there are slots, unless it takes more to get around tiles that aren't quiet. A rectangle may take in quiet tiles that aren't due.
+- Due tiles are merged as changes are, into at most as many rectangles as there are slots, unless getting around tiles that aren't quiet leaves more. A rectangle may take in quiet tiles that aren't due.
 - Cleaning uses the slots that changes and requested flashes leave, and never the last free one, unless the planner has only one. So with two slots, it waits until both are free.
 - While a cleaning from an earlier plan is running, no other starts. Otherwise a plan starts as many as it may, beginning with the rectangle whose due tile has been quiet longest. Like the pause, that's measured from the end of the tile's last update, so a change that's undone before it starts doesn't count.
 - A due tile that changes before its cleaning starts gets its usual waveform. A cleaning that has started is like any update, even if cleaning is then turned off.

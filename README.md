@@ -174,6 +174,13 @@ and a few tiles more. That goes by the waveform that each rectangle would really
 unchanged tiles that it covers. The cuts that save most are made first, until there are as many
 rectangles as slots.
 
+Call a group of changed tiles that could start, joined along their sides, an *area*. If the boxes
+around the areas overlap neither each other nor a running update, and are no more than the slots, no
+area is split to get around running updates. Cuts that save time are still made. The same goes for
+due tiles, around tiles that aren't quiet.
+
+- **Other shapes may get more rectangles than the fewest possible,** and more than there are slots,
+  if something is in their way. Those that don't fit wait for a later plan.
 - **Changes that no single cut helps share one rectangle, even if it flashes.** So after waking, a
   thin border flashes everything inside it.
 
@@ -266,7 +273,9 @@ Only tested:
 - The table's times and ghost points. A separate ledger judges waveforms and wear, in sessions with
   up to 128 slots and 65,535 pixels on a side.
 - That rectangles are small and few, so that the rest of the panel is left alone, even after waking.
-  Around a tile that's busy or isn't quiet, there can be more than are needed (see REVIEWS.md).
+- That a plan which leaves a slot free misses no cut that would save enough, and that areas are kept
+  whole around tiles in their way.
+- The time limits, and that a canceled call stops at once.
 - The order of the cleanings in one plan.
 - That pictures which look the same are equal, whatever their size.
 - The simulated panel itself. It panics on purpose if an update breaks its rules, or if it's asked

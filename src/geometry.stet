@@ -82,7 +82,7 @@ pub spec fn Block.has_tile(self, index: Int, columns: Int) -> Bool {
   columns > 0 and @left <= index % columns < @right and @top <= index / columns < @bottom
 }
 
-pub spec fn Block.contains(self, other: Block) -> Bool {
+pub fn Block.contains(self, other: Block) -> Bool {
   @left <= other.left and other.right <= @right and @top <= other.top and other.bottom <= @bottom
 }
 

@@ -1,9 +1,10 @@
 // Merges changed tiles into a few rectangles.
 //
 // It starts with one box around them all, and cuts boxes in two along grid lines, shrinking each
-// half to fit its tiles. So the boxes never overlap each other, and no tile is left out.
+// half to fit its tiles. So the boxes never overlap each other, and no tile is left out. If getting
+// around the busy blocks leaves an area in scraps, it starts again from the boxes of the areas.
 
-part proofs/merge
+part areas, proofs/merge
 
 import ./change { Change, harder }
 import ./geometry { Axis, Block, avoids }
@@ -88,8 +89,16 @@ pub fn merge(
   claim terminates
 
   if tiles.is_empty() { return [] }
-  var groups = cut_around(edit tiles, busy, time_for)
+  around = cut_around(edit tiles, busy, time_for)
+  var groups = copy around
   cut_for_savings(edit tiles, edit groups, limit, time_for)
+  if around.size > 1
+      and find_areas(tiles, busy, limit) is some(areas)
+      and has_scraps(areas, around, groups, time_for) {
+    groups = group_by_box(edit tiles, share_boxes(areas, busy, time_for))
+    cut_for_savings(edit tiles, edit groups, limit, time_for)
+  }
+
   proof covers_all(groups, tiles, old tiles, busy)
   groups.map(group => group.region)
 }
@@ -185,11 +194,11 @@ fn worthwhile_cut(tiles: [Region], group: Group, time_for: fn(Region) -> Duratio
   claim if result is some(cut) { cut.divides(tiles[group.from..group.to]) }
 
   cut = try best_cut(tiles, group, none, time_for)
-  if cut.saving >= min_saving + cost(group.region, time_for) / min_saving_share {
-    cut
-  } else {
-    none
-  }
+  if saves_enough(cut.saving, group.region, time_for) { cut } else { none }
+}
+
+fn saves_enough(saving: i128, box: Region, time_for: fn(Region) -> Duration) -> Bool {
+  saving >= min_saving + cost(box, time_for) / min_saving_share
 }
 
 // The cut that saves the most. With an obstacle, it has to run along one of that block's edges.

@@ -122,8 +122,6 @@ fn is_beside(tile: Block, group: [Block]) -> Bool {
   group.any(other => (other.left - tile.left).abs() + (other.top - tile.top).abs() == 1)
 }
 
-fn is_inside(inner: Block, outer: Block) -> Bool { outer.join(inner) == outer }
-
 test "no area of any shape is split to get around busy blocks that its box avoids" (seed: u32) {
   var rng = random.new(seed), blocks = List<Block>()
   busy = List.filled_by(1 + rng.below(3), _ => Block.of_tile(1 + rng.below(6), 1 + rng.below(6)))
@@ -139,7 +137,7 @@ test "no area of any shape is split to get around busy blocks that its box avoid
   areas = slow_areas(blocks)
   var tiles = blocks.map(block => Region { block, change: :to_mono, wear: Wear {}, since: 0 })
   regions = merge(edit tiles, busy, areas.size + rng.below(2), _ => 0s)
-  for area in areas { expect regions.any(region => is_inside(area, region.block)) }
+  for area in areas { expect regions.any(region => region.block.contains(area)) }
 }
 
 test "areas are kept whole even if no straight line runs between them" {

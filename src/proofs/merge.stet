@@ -207,6 +207,62 @@ proof fn splitting_last(
   claim is_partition(rest + halves, after)
 }
 
+// The groups divide the tiles before `from` among the boxes that are done, and the other tiles are
+// in the other boxes.
+spec fn is_boxed(groups: [Group], tiles: [Region], from: Int, boxes: [Region], done: Int) -> Bool {
+  require 0 <= from <= tiles.size, 0 <= done <= boxes.size
+
+  (every group in groups { group.to <= from and group.cut is none and group.fits(tiles) })
+    and (every group in groups {
+      any j in 0..done { boxes[j].block.contains(group.region.block) }
+    })
+    and (every i, first in groups {
+      every j, second in groups { i == j or first.is_apart_from(second) }
+    })
+    and (every k in 0..from { is_grouped(k, groups) })
+    and every k in from..tiles.size {
+      any j in done..boxes.size { boxes[j].block.contains(tiles[k].block) }
+    }
+}
+
+proof fn boxing(
+  earlier: [Group],
+  groups: [Group],
+  before: [Region],
+  after: [Region],
+  from: Int,
+  to: Int,
+  boxes: [Region],
+  done: Int,
+) {
+  require 0 <= from <= to <= before.size, 0 <= done < boxes.size, are_apart(boxes)
+  require is_boxed(earlier, before, from, boxes, done),
+    is_shuffled(before, after, from, before.size)
+  require every k in from..after.size { boxes[done].block.contains(after[k].block) == (k < to) }
+  require if to == from {
+    groups == earlier
+  } else {
+    groups.last() is some(last)
+      and groups == earlier + [last]
+      and last.from == from
+      and last.to == to
+      and last.cut is none
+      and last.fits(after)
+  }
+
+  claim is_boxed(groups, after, to, boxes, done + 1)
+
+  if to > from {
+    stays_inside(groups[earlier.size].region, after[from..to], boxes[done].block)
+  }
+
+  prove every group in earlier { group.fits(after) } by {
+    prove after[group.from..group.to] == before[group.from..group.to]
+  }
+
+  permutation_has_same_items(after[from..before.size], before[from..before.size])
+}
+
 proof fn covers_all(groups: [Group], tiles: [Region], original: [Region], busy: [Block]) {
   require is_partition(groups, tiles), is_permutation(tiles, original)
   require every group in groups { avoids(group.region.block, busy) }
