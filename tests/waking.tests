@@ -67,6 +67,20 @@ test "a change that's undone before it starts drives nothing" {
   expect planner.plan(20) == []
 }
 
+test "a planner that has been polled for long still sees a change, and that it's undone" {
+  var page = Picture(1872, 1404), planner = Planner.wake(page, 4)
+  for _ in 0..100_000 {
+    planner.report_time(1ms)
+    expect planner.is_idle()
+  }
+
+  for level in [black, white] {
+    page.fill(a, level)
+    planner.submit(page)
+    expect planner.is_idle() == (level == white)
+  }
+}
+
 test "a requested flash covers just its area, which can then be drawn quickly" {
   var planner = woken()
   planner.request_flash(a)
