@@ -2,6 +2,7 @@
 
 part cleaning, cleaning_rules, planner_rules, proofs/cleaning, proofs/planner
 
+import cost
 import ./change { Change, change_between, harder }
 import ./geometry { Block, Length, Rect, avoids, tile_size }
 import ./merge { Region, are_apart }
@@ -377,6 +378,7 @@ pub fn Planner.needs_panel_at_rest(self) -> Bool {
 pub fn Planner.may_have_updates(self) -> Bool {
   claim result or (@is_saturated() and not @could_clean())
   claim if result { @has_news or @could_clean() }
+  claim cost.steps() <= 8 * @pass_over_slots()
 
   (@has_news or (@has_due_tile() and @may_start_round())) and @slots.first_free() is not none
 }
@@ -392,6 +394,8 @@ pub fn Planner.is_idle(self) -> Bool {
       and @frame == @wanted
       and every state in @states { state.change is not :reset }
       and @has_nothing_due())
+
+  claim cost.steps() <= 2 * @pass_over_slots()
 
   @slots.are_all_free() and @states.all(state => state.change is :unchanged) and not @has_due_tile()
 }
