@@ -40,5 +40,5 @@
 - While a cleaning from an earlier plan is running, no other starts. Otherwise a plan starts as many as it may, beginning with the rectangle whose due tile has been quiet longest. Like the pause, that's measured from the end of the tile's last update, so a change that's undone before it starts doesn't count.
 - A due tile that changes before its cleaning starts gets its usual waveform. A cleaning that has started is like any update, even if cleaning is then turned off.
 - The planner isn't idle while a tile is due or being cleaned. The time until the next cleaning is zero if a tile is due, and none if cleaning is off or no tile will be. It leaves out tiles with something running or waiting.
-- While nothing is new or due, reporting time and polling look at no tile, and don't read the thermometer.
+- While nothing is new or due, reporting time and polling look at no tile, and don't read the thermometer. Asking whether the planner is idle never looks at a tile.
 - An area's wear is the most quick updates and the most ghost points of any tile that it touches. An update counts from its start.

@@ -191,9 +191,9 @@ due tiles, around tiles that aren't quiet.
 At 1872 by 1404 on one server core, submitting a picture takes about 0.1 ms, or 0.25 ms if every
 tile changes. Planning takes 0.01 ms for a dot, and 0.5 ms for every tile.
 
-Reporting time and polling take about 10 ns while nothing is new or due. Planning a round of
-cleanings takes 0.4 ms for a whole page, and 3 ms around 30 tiles that aren't quiet. A checkerboard
-of 5,000 such tiles takes 70 ms.
+Reporting time and polling take about 10 ns while nothing is new or due, and `is_idle()` is always
+that quick. Planning a round of cleanings takes 0.4 ms for a whole page, and 3 ms around 30 tiles
+that aren't quiet. A checkerboard of 5,000 such tiles takes 70 ms.
 
 ## What's proved, checked and tested
 
@@ -226,6 +226,9 @@ Proved of the planner, for any size, number of slots and order of calls:
   frame and the last one submitted. Submit that picture, and it's still idle and plans nothing.
   Each tile starts with the most wear that the allowance permits. Submit another picture, and the
   first plan draws all of it that differs, with flashes only.
+- **Polling.** The work of `is_idle`, `may_have_updates` and `report_time` depends on the number of
+  slots, and not of tiles. So does that of `next_cleaning`, while the planner is idle or nothing is
+  new.
 - **No crash or hang.** `plan` never panics, and every loop ends. No index, sum or inner check can
   fail in the planner, the pictures or `drive`, apart from the count of requests and the sum of
   reported time, which last for 2^63 calls or more.

@@ -38,7 +38,7 @@ pub fn Planner.report_time(edit self, elapsed: Duration) {
 pub fn Planner.next_cleaning(self) -> Duration? {
   claim (result is none) == every state in @states { not state.awaits(@cleaning) }
   claim if result is some(wait) { @is_next_due_in(wait) }
-  claim if not @has_news { cost.steps() <= @pass_over_slots() }
+  claim if not @has_news or @is_drawn() { cost.steps() <= @pass_over_slots() }
 
   // A caller who's told to sleep for good leaves no ghosts behind.
   claim if result is none and @slots.are_all_free() {
@@ -46,7 +46,7 @@ pub fn Planner.next_cleaning(self) -> Duration? {
   }
 
   pause = try @cleaning?.pause
-  oldest = if @has_news {
+  oldest = if @has_news and not @is_drawn() {
     find_oldest_ghost(@states, @ended_at, @cleaning)
   } else {
     @known_oldest_ghost
@@ -58,7 +58,7 @@ pub fn Planner.next_cleaning(self) -> Duration? {
 
 fn Planner.has_due_tile(self) -> Bool {
   claim result == not @has_nothing_due()
-  claim if not @has_news { cost.steps() <= @pass_over_slots() }
+  claim if not @has_news or @is_drawn() { cost.steps() <= @pass_over_slots() }
 
   @next_cleaning() == 0s
 }

@@ -34,6 +34,8 @@ pub type Planner {
   // The setting for cleaning during pauses, or none while that's off.
   pub readonly cleaning: Cleaning? = none,
   states: List<TileState>,
+  // How many tiles have a change waiting, so that `is_idle` needn't look at any.
+  waiting_count: Size,
   // When each tile's last update ended. It's apart from `states`, which is read far more often.
   ended_at: List<Time>,
   slots: Slots,
@@ -43,7 +45,8 @@ pub type Planner {
   now: Time = 0,
   // Whether anything has happened since the last plan, so that idle polling costs nothing.
   has_news: Bool = true,
-  // What `find_oldest_ghost` would return, unless there's news. It keeps that polling free.
+  // What `find_oldest_ghost` would return, if there's no news or all is drawn. It keeps polling
+  // free.
   known_oldest_ghost: Time? = none,
   // Whether it has had anything to plan since it was made or woken.
   has_begun: Bool = false,
@@ -57,6 +60,7 @@ pub type Planner {
   claim every i, state in @states {
     state.change is :reset or state.change == change_between(@frame.tiles[i], @wanted.tiles[i])
   }
+  claim @waiting_count == @states.count(state => state.change is not :unchanged)
   // A tile is busy exactly while a slot is driving it.
   claim every area in @slots.areas {
     if area is some(running) { @frame.is_whole_tiles(running) }
@@ -70,7 +74,9 @@ pub type Planner {
   claim @slots.areas.size >= 1 and (@has_news or @is_saturated())
   // No cleaning is overlooked for want of news, or held up by one that has ended.
   claim @ended_at.size == @states.size and every time in @ended_at { time <= @now }
-  claim @has_news or is_oldest_ghost(@known_oldest_ghost, @states, @ended_at, @cleaning)
+  claim if not @has_news or (@waiting_count == 0 and @slots.are_all_free()) {
+    is_oldest_ghost(@known_oldest_ghost, @states, @ended_at, @cleaning)
+  }
   claim @is_cleaning.size == @slots.areas.size
     and every slot, area in @slots.areas { area is not none or not @is_cleaning[slot] }
   // Each kind of record is changed by only the methods that are named here.
@@ -115,6 +121,7 @@ pub fn Planner.new(
     wanted: first,
     frame: first,
     allowance,
+    waiting_count: states.size,
     states,
     ended_at,
     slots: Slots(slots),
@@ -146,7 +153,7 @@ pub fn Planner.wake(
 
   wear = Wear { quick_updates: allowance.quick_updates, ghost: allowance.ghost }
   states = List.filled(shown.tiles.size, TileState { change: :unchanged, wear })
-  Planner { ..Planner(shown, slots, allowance), states, has_news: false }
+  Planner { ..Planner(shown, slots, allowance), states, waiting_count: 0, has_news: false }
 }
 
 // Makes this the picture to show. Parts of earlier ones that haven't been started are skipped.
@@ -163,8 +170,13 @@ pub fn Planner.submit(edit self, picture: Picture) fails WrongSize {
   for i, tile in picture.tiles {
     if tile == @wanted.tiles[i] { continue }
     @wanted.tiles[i] = tile
-    @states[i].request(change_between(@frame.tiles[i], tile), @requests)
+    @states[i].request(change_between(@frame.tiles[i], tile), @requests, edit @waiting_count)
     @has_news = true
+  }
+
+  // If this undid the last change, the caller has no reason to plan before it polls again.
+  if @has_news and @waiting_count == 0 and @slots.are_all_free() {
+    @known_oldest_ghost = find_oldest_ghost(@states, @ended_at, @cleaning)
   }
 }
 
@@ -189,7 +201,7 @@ pub fn Planner.request_flash(edit self, area: Rect) {
         == if covered[..done].has(k) { TileState { ..was, change: :reset, since } } else { was }
     }
 
-    @states[i].request(:reset, @requests)
+    @states[i].request(:reset, @requests, edit @waiting_count)
   }
 
   @has_news = true
@@ -330,6 +342,9 @@ pub fn Planner.finish(edit self, slot: Size) {
   }
 
   @has_news = true
+  if @waiting_count == 0 and @slots.are_all_free() {
+    @known_oldest_ghost = find_oldest_ghost(@states, @ended_at, @cleaning)
+  }
 }
 
 pub fn Planner.slot_count(self) -> Size { @slots.areas.size }
@@ -397,8 +412,10 @@ pub fn Planner.is_idle(self) -> Bool {
 
   claim cost.steps() <= 2 * @pass_over_slots()
 
-  @slots.are_all_free() and @states.all(state => state.change is :unchanged) and not @has_due_tile()
+  @is_drawn() and not @has_due_tile()
 }
+
+fn Planner.is_drawn(self) -> Bool { @waiting_count == 0 and @slots.are_all_free() }
 
 // The rectangles that could start now. The longest wait comes first, so that an animation can't
 // keep a slot to itself.
@@ -501,7 +518,11 @@ fn Planner.start(
     }
 
     TileState { change, wear, .. } = @states[i]
-    if change is not :unchanged { @frame.tiles[i] = @wanted.tiles[i] }
+    if change is not :unchanged {
+      @frame.tiles[i] = @wanted.tiles[i]
+      @waiting_count -= 1
+    }
+
     worn = wear.after(waveform, change, climate)
     @states[i] = TileState { change: :unchanged, is_busy: true, wear: worn }
   }
@@ -546,9 +567,14 @@ fn Planner.waveform_for(self, covered: [Size], climate: Climate) -> Waveform {
 fn TileState.is_ready(self) -> Bool { @change is not :unchanged and not @is_busy }
 
 // A tile that's already waiting keeps its place in line, and one that needs a flash still does.
-fn TileState.request(edit self, change: Change, number: Int) {
-  if @change is :unchanged { @since = number }
+inline fn TileState.request(edit self, change: Change, number: Int, edit waiting_count: Size) {
+  if @change is :unchanged {
+    @since = number
+    waiting_count += 1
+  }
+
   if @change is not :reset { @change = change }
+  if @change is :unchanged { waiting_count -= 1 }
 }
 
 // A tile that doesn't change gains no ghost, so its ghost is no reason to flash.
