@@ -1,7 +1,7 @@
 # Notes
 
 ## Open questions
-- Should a caller be able to save the tiles' wear along with the picture? A picture doesn't say how worn its tiles are, and taking them as fresh would break rules 3 and 7: a clock that wakes for each change would never flash its digits. So here a woken planner takes every tile as fully worn. The price is that such a clock flashes the digits that change every time, and that turning cleaning on after waking flashes the whole panel once.
+None.
 
 ## Rules that must always hold
 1. Once the panel is idle, it shows exactly the last picture that I submitted, however slow the link, and whichever calls were cut short. After waking, that holds if I gave the true picture.
@@ -18,7 +18,7 @@
 ## Other rules that a user would notice
 - A planner that's made from a first picture draws it with a flash of the whole panel, since nobody knows what it showed before.
 - A planner that's woken takes the caller's word for what the panel shows, even if a slot reports a spoiled update. It starts idle, and that picture is its frame and the last one submitted.
-- A woken planner counts each tile as having used up its allowance, of both quick updates and ghost points, and reports that as its wear. So the first update that covers a tile is a flash. If cleaning is turned on, with a threshold that's within the allowance, a tile that hasn't been flashed since is due a pause after waking.
+- Wear isn't saved with the picture. A woken planner counts each tile as having used up its allowance, of both quick updates and ghost points, and reports that as its wear. So the first update that covers a tile is a flash. If cleaning is turned on, with a threshold that's within the allowance, a tile that hasn't been flashed since is due a pause after waking.
 - With either kind of planner, `drive` first waits until the panel reports each of the planner's slots at rest, in case the program has just restarted. From its first plan on, it asks only about the slots that it's using.
 - A picture's sides are 1 to 65,535 pixels, and needn't be whole tiles. Rectangles are whole tiles, cut off at the panel's edge.
 - A change that's replaced before its update starts is never shown. A running update is never interrupted.
