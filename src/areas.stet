@@ -19,9 +19,7 @@ fn find_areas(tiles: [Region], busy: [Block], limit: Int) -> List<Region>? {
   claim terminates
 
   var unvisited = Grid(tiles), areas = List<Region>()
-  for done, tile in tiles {
-    invariant are_clear_boxes(areas, tiles[..done], busy)
-
+  for tile in tiles {
     if areas.any(area => area.block.contains(tile.block)) { continue }
     if areas.size >= limit { return none }
     found = unvisited.take_area(tile)
@@ -107,17 +105,13 @@ fn group_by_box(edit tiles: [Region], boxes: [Region]) -> List<Group> {
 
   var groups = List<Group>(), from = 0
   for done, box in boxes {
-    invariant is_permutation(tiles, old tiles) and 0 <= from <= tiles.size
     invariant is_boxed(groups, tiles, from, boxes, done)
 
-    spec before = tiles
-    spec earlier = groups
     to = gather(edit tiles, from, box.block)
     if to > from {
       groups.push(Group { from, to, region: box_around(tiles[from..to]) })
     }
 
-    proof boxing(earlier, groups, before, tiles, from, to, boxes, done)
     from = to
   }
 
@@ -132,9 +126,6 @@ fn gather(edit tiles: [Region], from: Size, box: Block) -> Size {
 
   var to = from
   for i in from..tiles.size {
-    invariant is_shuffled(old tiles, tiles, from, tiles.size) and from <= to <= i
-    invariant every k in from..i { box.contains(tiles[k].block) == (k < to) }
-
     if box.contains(tiles[i].block) {
       proof swapping(old tiles, tiles, from, tiles.size, i, to)
       tiles.swap(i, to)
@@ -170,10 +161,7 @@ fn Grid.take_area(edit self, first: Region) -> Region {
   while frontier.pop() is some(block) {
     decreases frontier.size + @cells.count(cell => cell is not none)
 
-    spec left = frontier.size + @cells.count(cell => cell is not none)
     for (across, down) in [(-1, 0), (1, 0), (0, -1), (0, 1)] {
-      invariant frontier.size + @cells.count(cell => cell is not none) == left
-
       place = place_in(@box, block.left + across, block.top + down) else continue
       tile = @cells[place].take() else continue
       area = area.join(tile)

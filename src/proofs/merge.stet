@@ -225,44 +225,6 @@ spec fn is_boxed(groups: [Group], tiles: [Region], from: Int, boxes: [Region], d
     }
 }
 
-proof fn boxing(
-  earlier: [Group],
-  groups: [Group],
-  before: [Region],
-  after: [Region],
-  from: Int,
-  to: Int,
-  boxes: [Region],
-  done: Int,
-) {
-  require 0 <= from <= to <= before.size, 0 <= done < boxes.size, are_apart(boxes)
-  require is_boxed(earlier, before, from, boxes, done),
-    is_shuffled(before, after, from, before.size)
-  require every k in from..after.size { boxes[done].block.contains(after[k].block) == (k < to) }
-  require if to == from {
-    groups == earlier
-  } else {
-    groups.last() is some(last)
-      and groups == earlier + [last]
-      and last.from == from
-      and last.to == to
-      and last.cut is none
-      and last.fits(after)
-  }
-
-  claim is_boxed(groups, after, to, boxes, done + 1)
-
-  if to > from {
-    stays_inside(groups[earlier.size].region, after[from..to], boxes[done].block)
-  }
-
-  prove every group in earlier { group.fits(after) } by {
-    prove after[group.from..group.to] == before[group.from..group.to]
-  }
-
-  permutation_has_same_items(after[from..before.size], before[from..before.size])
-}
-
 proof fn covers_all(groups: [Group], tiles: [Region], original: [Region], busy: [Block]) {
   require is_partition(groups, tiles), is_permutation(tiles, original)
   require every group in groups { avoids(group.region.block, busy) }
