@@ -284,7 +284,8 @@ Only tested:
 - The simulated panel itself. It panics on purpose if an update breaks its rules, or if it's asked
   about a slot that it doesn't have.
 
-`stet add` reports two calls of `panic`, nine unproved guards and one loop. Three of the guards are
-on the count of requests and the sum of time, and the rest and the panics are in the simulated
-panel. The loop is proved to end, which `stet prove deps` confirms. Your first `stet prove` or
-release takes about 30 seconds, since it repeats some of the package's proofs.
+`stet add` reports two calls of `panic`, ten unproved guards and two loops. Three of the guards are
+on the count of requests and the sum of time, one is on the count of waiting tiles, and the rest and
+the panics are in the simulated panel. The count of tiles is proved to fit, and the loops to end,
+which `stet prove deps` confirms. Your first `stet prove` or release takes about a minute, since it
+repeats some of the package's proofs.

@@ -383,6 +383,8 @@ pub fn Planner.knows_nothing(self) -> Bool {
 
 // Whether the panel may still be running an earlier planner's updates, as it may after a restart.
 pub fn Planner.needs_panel_at_rest(self) -> Bool {
+  claim @has_begun or result
+
   // A planner never waits for updates of its own.
   claim if result { @slots.are_all_free() }
 
@@ -568,6 +570,12 @@ fn TileState.is_ready(self) -> Bool { @change is not :unchanged and not @is_busy
 
 // A tile that's already waiting keeps its place in line, and one that needs a flash still does.
 inline fn TileState.request(edit self, change: Change, number: Int, edit waiting_count: Size) {
+  proved require if @change is :unchanged {
+    waiting_count < Size.largest()
+  } else {
+    waiting_count > 0
+  }
+
   if @change is :unchanged {
     @since = number
     waiting_count += 1
