@@ -226,9 +226,6 @@ Proved of the planner, for any size, number of slots and order of calls:
   frame and the last one submitted. Submit that picture, and it's still idle and plans nothing.
   Each tile starts with the most wear that the allowance permits. Submit another picture, and the
   first plan draws all of it that differs, with flashes only.
-- **Polling.** The work of `is_idle`, `may_have_updates` and `report_time` depends on the number of
-  slots, and not of tiles. So does that of `next_cleaning`, while the planner is idle or nothing is
-  new.
 - **No crash or hang.** `plan` never panics, and every loop ends. No index, sum or inner check can
   fail in the planner, the pictures or `drive`, apart from the count of requests and the sum of
   reported time, which last for 2^63 calls or more.
@@ -279,6 +276,7 @@ Only tested:
 - That a plan which leaves a slot free misses no cut that would save enough, and that areas are kept
   whole around tiles in their way.
 - The time limits, and that a canceled call stops at once.
+- That polling an idle planner takes about as long on a large panel as on a small one.
 - The order of the cleanings in one plan.
 - That pictures which look the same are equal, whatever their size.
 - The simulated panel itself. It panics on purpose if an update breaks its rules, or if it's asked

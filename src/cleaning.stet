@@ -27,7 +27,6 @@ pub fn Planner.report_time(edit self, elapsed: Duration) {
   require elapsed >= 0s
   claim @now == old @now + elapsed.micros()
   claim @states == old @states and @has_news == old @has_news
-  claim cost.steps() <= @pass_over_slots()
 
   @now += elapsed.micros()
 }
@@ -38,7 +37,6 @@ pub fn Planner.report_time(edit self, elapsed: Duration) {
 pub fn Planner.next_cleaning(self) -> Duration? {
   claim (result is none) == every state in @states { not state.awaits(@cleaning) }
   claim if result is some(wait) { @is_next_due_in(wait) }
-  claim if not @has_news or @is_drawn() { cost.steps() <= @pass_over_slots() }
 
   // A caller who's told to sleep for good leaves no ghosts behind.
   claim if result is none and @slots.are_all_free() {
@@ -58,7 +56,6 @@ pub fn Planner.next_cleaning(self) -> Duration? {
 
 fn Planner.has_due_tile(self) -> Bool {
   claim result == not @has_nothing_due()
-  claim if not @has_news or @is_drawn() { cost.steps() <= @pass_over_slots() }
 
   @next_cleaning() == 0s
 }

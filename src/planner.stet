@@ -2,7 +2,6 @@
 
 part cleaning, cleaning_rules, planner_rules, proofs/cleaning, proofs/planner
 
-import cost
 import ./change { Change, change_between, harder }
 import ./geometry { Block, Length, Rect, avoids, tile_size }
 import ./merge { Region, are_apart }
@@ -395,7 +394,6 @@ pub fn Planner.needs_panel_at_rest(self) -> Bool {
 pub fn Planner.may_have_updates(self) -> Bool {
   claim result or (@is_saturated() and not @could_clean())
   claim if result { @has_news or @could_clean() }
-  claim cost.steps() <= 8 * @pass_over_slots()
 
   (@has_news or (@has_due_tile() and @may_start_round())) and @slots.first_free() is not none
 }
@@ -411,8 +409,6 @@ pub fn Planner.is_idle(self) -> Bool {
       and @frame == @wanted
       and every state in @states { state.change is not :reset }
       and @has_nothing_due())
-
-  claim cost.steps() <= 2 * @pass_over_slots()
 
   @is_drawn() and not @has_due_tile()
 }

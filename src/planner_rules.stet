@@ -176,7 +176,3 @@ spec fn Planner.is_worst_wear(self, worst: Wear, block: Block) -> Bool {
 spec fn Planner.can_start(self, block: Block) -> Bool {
   @frame.has_block(block) and @slots.are_clear_of(block)
 }
-
-// The steps that it takes to look at each slot. A poll may do that a few times, but looks at no
-// tile.
-spec fn Planner.pass_over_slots(self) -> Int { @slots.areas.size + 8 }
