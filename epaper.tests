@@ -45,6 +45,36 @@ test "updates that weren't confirmed are drawn again with a flash" {
   expect settle(edit planner, edit panel) == [:flash, :flash]
 }
 
+// It fails the order to start in this slot, which never reaches the panel.
+type LostOrder { slot: Size }
+
+LostOrder is Panel {
+  forward temperature, status
+
+  fn start(self, update: Update, frame: Picture) -> Panel.start {
+    if update.slot == @slot { :failed } else { Panel.start(update, frame) }
+  }
+}
+
+test "when a start fails partway through a plan, just it and the unsent ones are flashed" {
+  a = Rect { x: 0, y: 0, width: 16, height: 16 }
+  (b, c) = (Rect { ..a, x: 144, y: 144 }, Rect { ..a, x: 80, y: 80 })
+  var page = Picture(160, 160), planner = Planner(page, 4), panel = SimulatedPanel(160, 160, 4)
+  _ = settle(edit planner, edit panel)
+  for area in [a, b, c] { page.fill(area, black) }
+  planner.submit(page)
+  with Panel = edit panel {
+    with Panel = LostOrder { slot: 1 } { expect drive(edit planner) fails :not_started }
+  }
+
+  expect panel.running() == [Update { slot: 0, area: a, waveform: :animation }]
+  expect planner.running_area(1) == c
+
+  sent = Panel.start.calls.size
+  expect settle(edit planner, edit panel) == [:animation, :flash, :flash]
+  expect Panel.start.calls[sent..].map(call => call.args.update.area) == [c, b]
+}
+
 test "nothing starts without a temperature" {
   var (planner, panel) = two_dots()
   Panel.temperature.answer_next(each(:failed, :timed_out))

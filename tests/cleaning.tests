@@ -118,6 +118,15 @@ test "a tile is cleaned once, when its pause is over" {
   expect planner.plan(20) == []
 }
 
+test "with no pause, a tile is due as soon as its update finishes" {
+  var planner = settled()
+  planner.set_cleaning(Cleaning { pause: 0s, threshold: 3 })
+  expect jobs(flip(edit planner, a)) == [(:animation, a)]
+  expect not planner.is_idle() and planner.next_cleaning() == 0s
+  expect jobs(run_round(edit planner)) == [(:flash, a)]
+  expect planner.is_idle() and planner.next_cleaning() is none
+}
+
 test "a tile below the threshold is left alone, until the threshold is lowered" {
   var planner = settled()
   flip(edit planner, a)

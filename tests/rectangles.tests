@@ -1,6 +1,6 @@
 // How changes and cleanings are cut into rectangles, as a caller sees it.
 import random { Rng }
-import ../epaper { Cleaning, Picture, Planner, Rect, Update, Waveform, black }
+import ../epaper { Cleaning, Picture, Planner, Rect, Update, Waveform, Wear, black, white }
 import ../src/samples { rect }
 
 // An idle planner whose panel is white.
@@ -140,4 +140,26 @@ test "solid areas around a tile in the way are drawn and cleaned whole" (seed: u
     is_waiting = not updates.any(update => update.area.overlaps(area))
     expect is_whole or (is_waiting and areas.size == slots)
   }
+}
+
+test "after waking, a thin border flashes everything inside it" {
+  var planner = Planner.wake(Picture(160, 160), 4)
+  edges = [rect(0, 0, 160, 1), rect(0, 159, 160, 1), rect(0, 0, 1, 160), rect(159, 0, 1, 160)]
+  submit(edit planner, edges)
+  expect_one_each(planner.plan(20), :flash, [rect(0, 0, 160, 160)])
+}
+
+test "a tile with no ghost points to spare is covered by a quick update, if it doesn't change" {
+  (a, c, whole) = (rect(0, 0, 16, 16), rect(80, 80, 16, 16), rect(0, 0, 160, 160))
+  var planner = settled(160, 160)
+  for turn in 0..11 {
+    submit(edit planner, [c], if turn % 2 == 0 { black } else { white })
+    run_round(edit planner)
+  }
+
+  expect planner.wear(c) == Wear { quick_updates: 11, ghost: 32 }
+  submit(edit planner, [whole])
+  expect_one_each(planner.plan(20), :animation, [whole])
+  expect planner.wear(c) == Wear { quick_updates: 12, ghost: 32 }
+  expect planner.wear(a) == Wear { quick_updates: 1, ghost: 3 }
 }

@@ -78,6 +78,22 @@ test "a silent slot keeps its area, while the other slots carry on" {
   expect device.settle() == [Update { slot: 0, area: a, waveform: :animation }]
 }
 
+test "a spoiled update is flashed again beside a silent slot" {
+  var device = Device()
+  device.submit([a, b])
+  device.run()
+  expect device.panel.spoil(1) == Update { slot: 1, area: b, waveform: :animation }
+  expect device.run([0]) fails :no_status
+  running = device.panel.running()
+  expect running == [
+    Update { slot: 0, area: a, waveform: :animation },
+    Update { slot: 1, area: b, waveform: :flash },
+  ]
+
+  expect device.planner.running_area(0) == a
+  expect device.settle() == running
+}
+
 test "a planner that has begun drawing flashes the whole panel without asking a free slot" {
   var device = Device()
   device.planner.request_flash(whole)

@@ -143,6 +143,18 @@ test "a woken planner starts nothing while a slot's status is unknown" {
   expect settle(edit planner, edit panel).map(update => update.area) == [a]
 }
 
+test "a woken planner redraws nothing for an update that was spoiled before it woke" {
+  var planner = Planner(page_with([]), 4), panel = SimulatedPanel(160, 160, 4)
+  settle(edit planner, edit panel)
+  panel.begin(Update { slot: 2, area: b, waveform: :flash }, planner.frame)
+  panel.spoil(2)
+
+  planner = woken()
+  planner.submit(page_with([b]))
+  expect settle(edit planner, edit panel) == [Update { slot: 0, area: b, waveform: :flash }]
+  expect Panel.status(2) returned :spoiled
+}
+
 test "a woken planner doesn't wait for its own updates" {
   var planner = woken(), panel = SimulatedPanel(160, 160, 4)
   for page in [page_with([a]), page_with([a, b])] {
@@ -187,4 +199,15 @@ test "cleaning takes away whatever ghosts were there before waking, once" {
   planner.report_time(2s)
   expect run_round(edit planner) == [Update { slot: 0, area: whole, waveform: :flash }]
   expect planner.is_idle() and planner.next_cleaning() is none
+}
+
+test "a threshold above the allowance cleans nothing after waking, until it's lowered" {
+  var planner = Planner.wake(page_with([]), 4, Allowance { quick_updates: 5, ghost: 10 })
+  planner.set_cleaning(Cleaning { pause: 2s, threshold: 11 })
+  planner.report_time(1h)
+  expect planner.plan(20) == []
+  expect planner.is_idle() and planner.next_cleaning() is none
+  planner.set_cleaning(Cleaning { pause: 2s, threshold: 10 })
+  expect not planner.is_idle()
+  expect planner.plan(20) == [Update { slot: 0, area: whole, waveform: :flash }]
 }
