@@ -174,10 +174,10 @@ and a few tiles more. That goes by the waveform that each rectangle would really
 unchanged tiles that it covers. The cuts that save most are made first, until there are as many
 rectangles as slots.
 
-Call a group of changed tiles that could start, joined along their sides, an *area*. If the boxes
-around the areas overlap neither each other nor a running update, and are no more than the slots, no
-area is split to get around running updates. Cuts that save time are still made. The same goes for
-due tiles, around tiles that aren't quiet.
+Call a set of changed tiles that could start, joined along their sides, a *cluster*. If the boxes
+around the clusters overlap neither each other nor a running update, and are no more than the slots,
+no cluster is split to get around running updates. Cuts that save time are still made. The same goes
+for due tiles, around tiles that aren't quiet.
 
 - **Other shapes may get more rectangles than the fewest possible,** and more than there are slots,
   if something is in their way. Those that don't fit wait for a later plan.
@@ -273,8 +273,8 @@ Only tested:
 - The table's times and ghost points. A separate ledger judges waveforms and wear, in sessions with
   up to 128 slots and 65,535 pixels on a side.
 - That rectangles are small and few, so that the rest of the panel is left alone, even after waking.
-- That a plan which leaves a slot free misses no cut that would save enough, and that areas are kept
-  whole around tiles in their way.
+- That a plan which leaves a slot free misses no cut that would save enough, and that clusters are
+  kept whole around tiles in their way.
 - The time limits, and that a canceled call stops at once.
 - That polling an idle planner takes about as long on a large panel as on a small one.
 - The order of the cleanings in one plan.

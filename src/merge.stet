@@ -1,10 +1,11 @@
 // Merges changed tiles into a few rectangles.
 //
-// It starts with one box around them all, and cuts boxes in two along grid lines, shrinking each
-// half to fit its tiles. So the boxes never overlap each other, and no tile is left out. If getting
-// around the busy blocks leaves an area in scraps, it starts again from the boxes of the areas.
+// It starts with one box around them all. If that runs into a busy block, it's first parted into
+// boxes that don't. Then boxes are cut in two along grid lines, wherever that saves enough, and
+// each half shrinks to fit its tiles. So the boxes never overlap each other, and no tile is left
+// out.
 
-part areas, proofs/merge
+part clusters, proofs/merge
 
 import ./change { Change, harder }
 import ./geometry { Axis, Block, avoids }
@@ -74,9 +75,9 @@ data Cut { axis: Axis, line: Int, before: Region, after: Region, saving: Int }
 // A box around `tiles[from..to]`, and the cut that it would get next.
 data Group { from: Size, to: Size, region: Region, cut: Cut? = none }
 
-// Covers the tiles with regions. There are at most `limit`, unless it takes more to get around the
-// busy blocks. `time_for` says how long a region would take to draw. The tiles are left in a new
-// order.
+// Covers the tiles with regions. If no busy block is in their way, there are at most `limit`.
+// Otherwise there may be more, even where fewer would do. `time_for` says how long a region would
+// take to draw. The tiles are left in a new order.
 pub fn merge(
   edit tiles: [Region],
   busy: [Block],
@@ -89,14 +90,11 @@ pub fn merge(
   claim terminates
 
   if tiles.is_empty() { return [] }
-  around = cut_around(edit tiles, busy, time_for)
-  var groups = copy around
-  cut_for_savings(edit tiles, edit groups, limit, time_for)
-  if around.size > 1
-      and find_areas(tiles, busy, limit) is some(areas)
-      and has_scraps(areas, around, groups, time_for) {
-    groups = group_by_box(edit tiles, share_boxes(areas, busy, time_for))
-    cut_for_savings(edit tiles, edit groups, limit, time_for)
+  whole = Group { from: 0, to: tiles.size, region: box_around(tiles) }
+  groups = if busy.any(block => block.overlaps(whole.region.block)) {
+    group_around(edit tiles, whole, busy, limit, time_for)
+  } else {
+    cut_for_savings(edit tiles, [whole], limit, time_for)
   }
 
   proof covers_all(groups, tiles, old tiles, busy)
@@ -112,26 +110,55 @@ pub fn box_around(tiles: [Region]) -> Region {
   whole
 }
 
-// Starts with one box, and makes only the cuts that it takes to get around the busy blocks.
-fn cut_around(
+// There are two ways to get around busy blocks. Cutting along their edges always works, but can
+// leave a cluster in scraps. When it does, the clusters get boxes of their own instead, provided
+// that they're few and well apart.
+fn group_around(
   edit tiles: [Region],
+  whole: Group,
+  busy: [Block],
+  limit: Int,
+  time_for: fn(Region) -> Duration,
+) -> List<Group> {
+  proved require are_ready(tiles, busy), is_partition([whole], tiles)
+  claim is_permutation(tiles, old tiles) and is_partition(result, tiles)
+  claim every group in result { avoids(group.region.block, busy) }
+  claim terminates
+
+  pieces = cut_along_edges(edit tiles, whole, busy, time_for)
+  by_edges = cut_for_savings(edit tiles, pieces, limit, time_for)
+
+  // This has to follow the cuts, since the order that they leave the tiles in breaks ties.
+  clusters = find_clusters(tiles, busy, limit) else return by_edges
+
+  // A cluster is never split to get around something, but it may be split to save time.
+  is_split_by_an_edge = splits_any(pieces, clusters)
+  if not is_split_by_an_edge and not splits_for_nothing(by_edges, clusters, time_for) {
+    return by_edges
+  }
+
+  boxes = group_by_box(edit tiles, share_boxes(clusters, busy, time_for))
+  cut_for_savings(edit tiles, boxes, limit, time_for)
+}
+
+// Makes only the cuts that it takes to get around the busy blocks.
+fn cut_along_edges(
+  edit tiles: [Region],
+  whole: Group,
   busy: [Block],
   time_for: fn(Region) -> Duration,
 ) -> List<Group> {
-  require tiles.size > 0
-  proved require are_ready(tiles, busy)
+  proved require are_ready(tiles, busy), is_partition([whole], tiles)
   claim is_permutation(tiles, old tiles) and is_partition(result, tiles)
   claim every group in result { avoids(group.region.block, busy) }
-  claim if busy.size == 0 { result.size == 1 }
   claim terminates
 
-  var blocked: List<Group> = [Group { from: 0, to: tiles.size, region: box_around(tiles) }]
+  var blocked: List<Group> = [whole]
   var groups = List<Group>()
   while blocked.pop() is some(group) {
     invariant is_permutation(tiles, old tiles) and are_ready(tiles, busy)
     invariant is_partition(groups + blocked, tiles)
     invariant every done in groups { avoids(done.region.block, busy) }
-    invariant if busy.size == 0 { groups.size + blocked.size == 1 }
     decreases blocked.sum(each => each.weight())
 
     prove is_partition(groups + blocked + [group], tiles)
@@ -155,18 +182,18 @@ fn cut_around(
 // Makes the cuts that save the most, while there's room for more groups.
 fn cut_for_savings(
   edit tiles: [Region],
-  edit groups: List<Group>,
+  take uncut: List<Group>,
   limit: Int,
   time_for: fn(Region) -> Duration,
-) {
-  proved require is_partition(groups, tiles), are_single(tiles)
-  claim is_permutation(tiles, old tiles) and is_partition(groups, tiles)
-  claim lie_within(groups, old groups)
-  claim groups.size <= max(limit, old groups.size)
+) -> List<Group> {
+  proved require is_partition(uncut, tiles), are_single(tiles)
+  claim is_permutation(tiles, old tiles) and is_partition(result, tiles)
+  claim lie_within(result, old uncut)
+  claim result.size <= max(limit, old uncut.size)
   claim terminates
 
   // The groups before `priced` already know their cuts.
-  var priced = 0
+  var groups = take uncut, priced = 0
   while groups.size < limit {
     invariant is_permutation(tiles, old tiles) and are_single(tiles) and is_partition(groups, tiles)
     decreases limit - groups.size
@@ -181,6 +208,8 @@ fn cut_for_savings(
     proof splitting_last(groups, chosen, halves, before, tiles)
     groups.extend(halves)
   }
+
+  groups
 }
 
 // How much of the panel a region ties up, in tiles times milliseconds. Making this small keeps
@@ -308,21 +337,35 @@ fn split(edit tiles: [Region], group: Group, cut: Cut) -> [Group; 2] {
   proved require group.fits(tiles), are_single(tiles), cut.divides(tiles[group.from..group.to])
   claim is_split(group, result, old tiles, tiles)
 
-  var middle = group.from
-  for i in group.from..group.to {
-    // The tiles that belong before the cut gather in front of `middle`.
-    invariant every k in group.from..middle { tiles[k].block.start(cut.axis) < cut.line }
-
-    if tiles[i].block.start(cut.axis) < cut.line {
-      proof swapping(old tiles, tiles, group.from, group.to, i, middle)
-      tiles.swap(i, middle)
-      middle += 1
-    }
-  }
-
+  middle = gather(edit tiles, group.from, group.to, tile => tile.start(cut.axis) < cut.line)
   proof halving(group, cut, middle, old tiles, tiles)
   [
     Group { from: group.from, to: middle, region: cut.before },
     Group { from: middle, to: group.to, region: cut.after },
   ]
+}
+
+// Moves those of `tiles[from..to]` that belong in front to the front, and returns where they end.
+fn gather(
+  edit tiles: [Region],
+  from: Size,
+  to: Size,
+  belongs_in_front: pure fn(Block) -> Bool,
+) -> Size {
+  proved require from <= to <= tiles.size
+  claim is_shuffled(old tiles, tiles, from, to) and from <= result <= to
+  claim every k in from..to { belongs_in_front(tiles[k].block) == (k < result) }
+
+  var middle = from
+  for i in from..to {
+    invariant every k in from..i { belongs_in_front(tiles[k].block) == (k < middle) }
+
+    if belongs_in_front(tiles[i].block) {
+      proof swapping(old tiles, tiles, from, to, i, middle)
+      tiles.swap(i, middle)
+      middle += 1
+    }
+  }
+
+  middle
 }

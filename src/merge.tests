@@ -102,8 +102,8 @@ test "the last slot goes to the cut that saves the most" {
   expect merged("t........t............t......t", 3) == "A........B............CCCCCCCC"
 }
 
-// The boxes around the areas, found by joining any two groups that share a side until none do.
-fn slow_areas(tiles: [Block]) -> List<Block> {
+// The boxes around the clusters, found by joining any two groups that share a side until none do.
+fn slow_clusters(tiles: [Block]) -> List<Block> {
   var groups = List<List<Block>>()
   for tile in tiles {
     joined = groups.filter(group => is_beside(tile, group)).flat_map(group => group) + [tile]
@@ -122,34 +122,34 @@ fn is_beside(tile: Block, group: [Block]) -> Bool {
   group.any(other => (other.left - tile.left).abs() + (other.top - tile.top).abs() == 1)
 }
 
-test "no area of any shape is split to get around busy blocks that its box avoids" (seed: u32) {
+test "no cluster of any shape is split to get around busy blocks that its box avoids" (seed: u32) {
   var rng = random.new(seed), blocks = List<Block>()
   busy = List.filled_by(1 + rng.below(3), _ => Block.of_tile(1 + rng.below(6), 1 + rng.below(6)))
   for _ in 0..rng.below(90) {
     tile = Block.of_tile(rng.below(8), rng.below(8))
-    boxes = slow_areas(blocks + [tile])
+    boxes = slow_clusters(blocks + [tile])
     if boxes.all(box => (boxes + busy).count(other => other.overlaps(box)) == 1) {
       blocks.push_unique(tile)
     }
   }
 
   // Nothing takes any time, so no cut saves any.
-  areas = slow_areas(blocks)
+  clusters = slow_clusters(blocks)
   var tiles = blocks.map(block => Region { block, change: :to_mono, wear: Wear {}, since: 0 })
-  regions = merge(edit tiles, busy, areas.size + rng.below(2), _ => 0s)
-  for area in areas { expect regions.any(region => region.block.contains(area)) }
+  regions = merge(edit tiles, busy, clusters.size + rng.below(2), _ => 0s)
+  for cluster in clusters { expect regions.any(region => region.block.contains(cluster)) }
 }
 
-test "areas are kept whole even if no straight line runs between them" {
+test "clusters are kept whole even if no straight line runs between them" {
   expect merged("ttt.t ....t t.#.t t.... t.ttt", 4) == "AAA.B ....B C.#.B C.... C.DDD"
 }
 
-test "areas that are kept whole still share a rectangle if they're close" {
+test "clusters that are kept whole still share a rectangle if they're close" {
   expect merged("ttttt.t ....... ..#.... ....... ttttttt", 4)
     == "AAAAAAA ....... ..#.... ....... BBBBBBB"
 }
 
-test "an area is still cut to save time, even if that leaves no slot to part the others" {
+test "a cluster is still cut to save time, even if that leaves no slot to part the others" {
   expect merged("pptttt ...... ...#.. ...... tttttt", 3) == "AABBBB ...... ...#.. ...... CCCCCC"
   expect merged("ptttttt.#.t.......t ptttttt............", 3)
     == "ABBBBBB.#.CCCCCCCCC ABBBBBB............"
