@@ -15,10 +15,11 @@ data Patch { block: Block, since: Time }
 // Turns cleaning on, changes it, or with none turns it off. A cleaning that has started carries on.
 pub fn Planner.set_cleaning(edit self, cleaning: Cleaning?) {
   claim @cleaning == cleaning
-  claim @states == old @states and @has_news == old @has_news
+  claim @states == old @states and @shortcuts.has_news == old @shortcuts.has_news
 
   @cleaning = cleaning
-  @known_oldest_ghost = find_oldest_ghost(@states, @ended_at, cleaning)
+  @shortcuts.note_setting()
+  @refresh_shortcuts()
 }
 
 // Records that this much time has passed. Report it before you `finish` the updates that ended in
@@ -26,7 +27,7 @@ pub fn Planner.set_cleaning(edit self, cleaning: Cleaning?) {
 pub fn Planner.report_time(edit self, elapsed: Duration) {
   require elapsed >= 0s
   claim @now == old @now + elapsed.micros()
-  claim @states == old @states and @has_news == old @has_news
+  claim @states == old @states and @shortcuts.has_news == old @shortcuts.has_news
 
   @now += elapsed.micros()
 }
@@ -44,13 +45,7 @@ pub fn Planner.next_cleaning(self) -> Duration? {
   }
 
   pause = try @cleaning?.pause
-  oldest = if @has_news and not @is_drawn() {
-    find_oldest_ghost(@states, @ended_at, @cleaning)
-  } else {
-    @known_oldest_ghost
-  }
-
-  passed = @now - try oldest
+  passed = @now - try @earliest_end()
   if passed >= pause.micros() { 0s } else { pause - Int(passed) * 1us }
 }
 
@@ -68,7 +63,7 @@ fn Planner.may_start_round(self) -> Bool {
 
 // Starts a round of cleanings, in the slots that the changes have left.
 fn Planner.start_cleanings(edit self, climate: Climate) -> List<Update> {
-  proved require @has_news, @has_begun
+  proved require @has_begun
   claim @took_slots(old self, result) and @recorded(old self, result, climate)
   claim every update in result {
     @is_cleaning[update.slot]
@@ -82,7 +77,7 @@ fn Planner.start_cleanings(edit self, climate: Climate) -> List<Update> {
   }
 
   claim (old self).is_in_a_round() or not @slots.have_one_to_spare() or @has_nothing_due()
-  claim @has_news and @has_same_clock(old self) and @keeps_purposes(old self)
+  claim @has_same_clock(old self) and @keeps_purposes(old self)
   claim never panics
   claim terminates
 
@@ -99,7 +94,7 @@ fn Planner.start_cleanings(edit self, climate: Climate) -> List<Update> {
         and @is_cleaning[update.slot]
     }
 
-    invariant @has_news and updates.size == done and @keeps_purposes(old self)
+    invariant updates.size == done and @keeps_purposes(old self)
     invariant @slots.areas.size == 1 or @slots.free_count() >= 1
 
     slot = @slots.first_spare() else break
@@ -213,18 +208,18 @@ fn Planner.is_due(self, i: Size) -> Bool {
 }
 
 // When the last update ended on the tile that's first to be due, if any will be.
-fn find_oldest_ghost(states: [TileState], ended_at: [Time], cleaning: Cleaning?) -> Time? {
+fn find_earliest_end(states: [TileState], ended_at: [Time], cleaning: Cleaning?) -> Time? {
   proved require states.size == ended_at.size
-  claim is_oldest_ghost(result, states, ended_at, cleaning)
+  claim is_earliest_end(result, states, ended_at, cleaning)
 
   threshold = try cleaning?.threshold
-  var oldest: Time? = none
+  var earliest: Time? = none
   for i, state in states {
     if not state.is_settled() or state.wear.ghost < threshold { continue }
-    oldest = min(oldest else ended_at[i], ended_at[i])
+    earliest = min(earliest else ended_at[i], ended_at[i])
   }
 
-  oldest
+  earliest
 }
 
 fn TileState.is_settled(self) -> Bool { @change is :unchanged and not @is_busy }

@@ -53,7 +53,7 @@ spec fn Planner.is_next_due_in(self, wait: Duration) -> Bool {
 }
 
 // It's the earliest end among the tiles that await a cleaning, or none if there are none.
-spec fn is_oldest_ghost(
+spec fn is_earliest_end(
   found: Time?,
   states: [TileState],
   ended_at: [Time],
@@ -62,7 +62,7 @@ spec fn is_oldest_ghost(
   require states.size == ended_at.size
 
   (every i, state in states {
-    if state.awaits(cleaning) { found is some(oldest) and oldest <= ended_at[i] }
+    if state.awaits(cleaning) { found is some(earliest) and earliest <= ended_at[i] }
   })
     and (found is none
       or any i, state in states { state.awaits(cleaning) and found == ended_at[i] })

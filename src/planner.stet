@@ -1,6 +1,6 @@
 // Keeps track of each tile, and decides which updates to start. It has no clock and does no I/O.
 
-part cleaning, cleaning_rules, planner_rules, proofs/cleaning, proofs/planner
+part cleaning, cleaning_rules, planner_rules, polling, proofs/cleaning, proofs/planner
 
 import ./change { Change, change_between, harder }
 import ./geometry { Block, Length, Rect, avoids, tile_size }
@@ -33,8 +33,6 @@ pub type Planner {
   // The setting for cleaning during pauses, or none while that's off.
   pub readonly cleaning: Cleaning? = none,
   states: List<TileState>,
-  // How many tiles have a change waiting, so that `is_idle` needn't look at any.
-  waiting_count: Size,
   // When each tile's last update ended. It's apart from `states`, which is read far more often.
   ended_at: List<Time>,
   slots: Slots,
@@ -42,11 +40,7 @@ pub type Planner {
   is_cleaning: List<Bool>,
   requests: Int = 0,
   now: Time = 0,
-  // Whether anything has happened since the last plan, so that idle polling costs nothing.
-  has_news: Bool = true,
-  // What `find_oldest_ghost` would return, if there's no news or all is drawn. It keeps polling
-  // free.
-  known_oldest_ghost: Time? = none,
+  shortcuts: Shortcuts,
   // Whether it has had anything to plan since it was made or woken.
   has_begun: Bool = false,
 }
@@ -59,7 +53,6 @@ pub type Planner {
   claim every i, state in @states {
     state.change is :reset or state.change == change_between(@frame.tiles[i], @wanted.tiles[i])
   }
-  claim @waiting_count == @states.count(state => state.change is not :unchanged)
   // A tile is busy exactly while a slot is driving it.
   claim every area in @slots.areas {
     if area is some(running) { @frame.is_whole_tiles(running) }
@@ -67,15 +60,21 @@ pub type Planner {
   claim every i, state in @states { state.is_busy == @slots.drive_tile(i, @frame.columns()) }
   claim every state in @states { state.wear.is_within(@allowance) }
   claim @has_begun or @slots.are_all_free()
-  // No change loses its place in line, or is overlooked for want of news.
+  // No change loses its place in line.
   claim @requests >= 0 and every state in @states { state.since <= @requests }
   claim every pub method { @keeps_the_line(old self) }
-  claim @slots.areas.size >= 1 and (@has_news or @is_saturated())
-  // No cleaning is overlooked for want of news, or held up by one that has ended.
+  claim @slots.areas.size >= 1
   claim @ended_at.size == @states.size and every time in @ended_at { time <= @now }
-  claim if not @has_news or (@waiting_count == 0 and @slots.are_all_free()) {
-    is_oldest_ghost(@known_oldest_ghost, @states, @ended_at, @cleaning)
+  // The shortcuts overlook no change and no cleaning, and are up to date whenever they're polled.
+  claim @shortcuts.waiting_count == @states.count(state => state.change is not :unchanged)
+  claim @shortcuts.has_news or @is_saturated()
+  claim if @shortcuts.earliest_end is :known(time) {
+    is_earliest_end(time, @states, @ended_at, @cleaning)
   }
+  claim every pub method {
+    if (old self).is_ready_for_polling() { @is_ready_for_polling() }
+  }
+  // No cleaning is held up by one that has ended.
   claim @is_cleaning.size == @slots.areas.size
     and every slot, area in @slots.areas { area is not none or not @is_cleaning[slot] }
   // Each kind of record is changed by only the methods that are named here.
@@ -112,7 +111,7 @@ pub fn Planner.new(
   claim every state in result.states { state.change is :reset }
   claim result.slots.areas.size == slots and result.slots.are_all_free()
   claim result.slot_count() == slots and result.knows_nothing() and result.needs_panel_at_rest()
-  claim result.cleaning is none
+  claim result.cleaning is none and result.is_ready_for_polling()
 
   states = List.filled(first.tiles.size, TileState {})
   ended_at = List<Time>.filled(first.tiles.size, 0)
@@ -120,7 +119,7 @@ pub fn Planner.new(
     wanted: first,
     frame: first,
     allowance,
-    waiting_count: states.size,
+    shortcuts: Shortcuts { waiting_count: states.size, has_news: true },
     states,
     ended_at,
     slots: Slots(slots),
@@ -138,7 +137,7 @@ pub fn Planner.wake(
   allowance: Allowance = Allowance {},
 ) -> Planner {
   claim result.frame == old shown and result.wanted == old shown and result.allowance == allowance
-  claim result.slot_count() == slots and result.cleaning is none
+  claim result.slot_count() == slots and result.cleaning is none and result.is_ready_for_polling()
   claim result.is_idle() and not result.may_have_updates() and result.needs_panel_at_rest()
 
   // Whatever wear a tile had within the allowance, waking forgives none of it.
@@ -152,7 +151,8 @@ pub fn Planner.wake(
 
   wear = Wear { quick_updates: allowance.quick_updates, ghost: allowance.ghost }
   states = List.filled(shown.tiles.size, TileState { change: :unchanged, wear })
-  Planner { ..Planner(shown, slots, allowance), states, waiting_count: 0, has_news: false }
+  shortcuts = Shortcuts { waiting_count: 0, has_news: false }
+  Planner { ..Planner(shown, slots, allowance), states, shortcuts }
 }
 
 // Makes this the picture to show. Parts of earlier ones that haven't been started are skipped.
@@ -169,14 +169,13 @@ pub fn Planner.submit(edit self, picture: Picture) fails WrongSize {
   for i, tile in picture.tiles {
     if tile == @wanted.tiles[i] { continue }
     @wanted.tiles[i] = tile
-    @states[i].request(change_between(@frame.tiles[i], tile), @requests, edit @waiting_count)
-    @has_news = true
+    before = @states[i].change
+    @states[i].request(change_between(@frame.tiles[i], tile), @requests)
+    @shortcuts.note_request(before, @states[i].change)
   }
 
-  // If this undid the last change, the caller has no reason to plan before it polls again.
-  if @has_news and @waiting_count == 0 and @slots.are_all_free() {
-    @known_oldest_ghost = find_oldest_ghost(@states, @ended_at, @cleaning)
-  }
+  // This may have undone the last change.
+  @refresh_shortcuts()
 }
 
 // Asks for a cleaning flash of every tile that the area touches. Also call this when an update
@@ -200,10 +199,9 @@ pub fn Planner.request_flash(edit self, area: Rect) {
         == if covered[..done].has(k) { TileState { ..was, change: :reset, since } } else { was }
     }
 
-    @states[i].request(:reset, @requests, edit @waiting_count)
+    @shortcuts.note_request(@states[i].change, :reset)
+    @states[i].request(:reset, @requests)
   }
-
-  @has_news = true
 }
 
 // Returns the updates to start now, given the panel's temperature: first changes, then cleanings.
@@ -259,8 +257,6 @@ pub fn Planner.plan(edit self, celsius: Int) -> List<Update> {
 
   if not @may_have_updates() { return [] }
 
-  // If nothing else has happened, a tile has come due.
-  @has_news = true
   @has_begun = true
   spec before = self
   changes = @start_changes(celsius)
@@ -270,13 +266,13 @@ pub fn Planner.plan(edit self, celsius: Int) -> List<Update> {
   proof leaving_tiles_alone(before, between, changes, Climate.at(celsius))
   proof leaving_tiles_alone(between, self, cleanings, Climate.at(celsius))
   proof leaving_a_clean_page(before, between, self, changes, cleanings, Climate.at(celsius))
-  @known_oldest_ghost = find_oldest_ghost(@states, @ended_at, @cleaning)
-  @has_news = false
+  @shortcuts.note_plan()
+  @refresh_shortcuts()
   changes + cleanings
 }
 
 fn Planner.start_changes(edit self, celsius: Int) -> List<Update> {
-  proved require @has_news, @has_begun
+  proved require @has_begun
   claim @took_slots(old self, result) and @recorded(old self, result, Climate.at(celsius))
   claim every update in result { (old self).has_no_quicker(update, celsius) }
   claim @is_saturated() and every update in result { @had_its_turn(old self, update) }
@@ -284,7 +280,7 @@ fn Planner.start_changes(edit self, celsius: Int) -> List<Update> {
     every state in @states { state.change is :unchanged }
   }
 
-  claim @has_news and @has_same_clock(old self) and @is_cleaning == old @is_cleaning
+  claim @has_same_clock(old self) and @is_cleaning == old @is_cleaning
   claim never panics
   claim terminates
 
@@ -295,7 +291,7 @@ fn Planner.start_changes(edit self, celsius: Int) -> List<Update> {
     invariant every k in done..regions.size { @can_start(regions[k].block) }
     invariant @took_slots(old self, updates) and @recorded(old self, updates, climate)
     invariant every update in updates { (old self).is_quickest(update, climate) }
-    invariant @has_news and updates.size == done and @is_cleaning == old @is_cleaning
+    invariant updates.size == done and @is_cleaning == old @is_cleaning
     invariant @slots.free_count() == (old self).slots.free_count() - done
 
     slot = @slots.first_free() else break
@@ -340,10 +336,8 @@ pub fn Planner.finish(edit self, slot: Size) {
     @ended_at[i] = @now
   }
 
-  @has_news = true
-  if @waiting_count == 0 and @slots.are_all_free() {
-    @known_oldest_ghost = find_oldest_ghost(@states, @ended_at, @cleaning)
-  }
+  @shortcuts.note_finish()
+  @refresh_shortcuts()
 }
 
 pub fn Planner.slot_count(self) -> Size { @slots.areas.size }
@@ -389,31 +383,6 @@ pub fn Planner.needs_panel_at_rest(self) -> Bool {
 
   not @has_begun
 }
-
-// If this is false, `plan` would return nothing, so there's no need to read the temperature.
-pub fn Planner.may_have_updates(self) -> Bool {
-  claim result or (@is_saturated() and not @could_clean())
-  claim if result { @has_news or @could_clean() }
-
-  (@has_news or (@has_due_tile() and @may_start_round())) and @slots.first_free() is not none
-}
-
-// Whether nothing is running and nothing is left to draw, and no tile is due a cleaning.
-pub fn Planner.is_idle(self) -> Bool {
-  claim if result {
-    @frame == @wanted and every area in @slots.areas { area is none }
-  }
-
-  claim result
-    == (@slots.are_all_free()
-      and @frame == @wanted
-      and every state in @states { state.change is not :reset }
-      and @has_nothing_due())
-
-  @is_drawn() and not @has_due_tile()
-}
-
-fn Planner.is_drawn(self) -> Bool { @waiting_count == 0 and @slots.are_all_free() }
 
 // The rectangles that could start now. The longest wait comes first, so that an animation can't
 // keep a slot to itself.
@@ -476,7 +445,7 @@ fn Planner.start(
   climate: Climate,
 ) -> Update {
   proved require slot < @slots.areas.size, @slots.areas[slot] is none, @can_start(block)
-  proved require @has_news, @has_begun
+  proved require @has_begun
   claim result.slot == slot and Block.covering(result.area) == block
   claim @slots.areas == (old @slots.areas).with_item_at(slot, result.area)
   claim @recorded(old self, [result], climate) and @frame.is_whole_tiles(result.area)
@@ -497,7 +466,10 @@ fn Planner.start(
   // allow(slow-guard): It's one pass over the slots for each update.
   @slots.occupy(update)
   @is_cleaning[slot] = purpose is :cleaning
+  var drawn = 0
   for done, i in covered {
+    invariant @shortcuts.waiting_count - drawn
+      == @states.count(tile => tile.change is not :unchanged)
     invariant every k in done..covered.size { @states[covered[k]] == (old @states)[covered[k]] }
     invariant every k, state in @states {
       if covered[..done].has(k) {
@@ -518,13 +490,14 @@ fn Planner.start(
     TileState { change, wear, .. } = @states[i]
     if change is not :unchanged {
       @frame.tiles[i] = @wanted.tiles[i]
-      @waiting_count -= 1
+      drawn += 1
     }
 
     worn = wear.after(waveform, change, climate)
     @states[i] = TileState { change: :unchanged, is_busy: true, wear: worn }
   }
 
+  @shortcuts.note_start(drawn)
   update
 }
 
@@ -565,20 +538,9 @@ fn Planner.waveform_for(self, covered: [Size], climate: Climate) -> Waveform {
 fn TileState.is_ready(self) -> Bool { @change is not :unchanged and not @is_busy }
 
 // A tile that's already waiting keeps its place in line, and one that needs a flash still does.
-inline fn TileState.request(edit self, change: Change, number: Int, edit waiting_count: Size) {
-  proved require if @change is :unchanged {
-    waiting_count < Size.largest()
-  } else {
-    waiting_count > 0
-  }
-
-  if @change is :unchanged {
-    @since = number
-    waiting_count += 1
-  }
-
+inline fn TileState.request(edit self, change: Change, number: Int) {
+  if @change is :unchanged { @since = number }
   if @change is not :reset { @change = change }
-  if @change is :unchanged { waiting_count -= 1 }
 }
 
 // A tile that doesn't change gains no ghost, so its ghost is no reason to flash.
