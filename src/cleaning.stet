@@ -58,7 +58,7 @@ fn Planner.has_due_tile(self) -> Bool {
 fn Planner.may_start_round(self) -> Bool {
   claim result == (not @is_in_a_round() and @slots.have_one_to_spare())
 
-  not @is_cleaning.has(true) and @slots.first_spare() is not none
+  not @slots.have_a_cleaning() and @slots.first_spare() is not none
 }
 
 // Starts a round of cleanings, in the slots that the changes have left.
@@ -66,18 +66,18 @@ fn Planner.start_cleanings(edit self, climate: Climate) -> List<Update> {
   proved require @has_begun
   claim @took_slots(old self, result) and @recorded(old self, result, climate)
   claim every update in result {
-    @is_cleaning[update.slot]
+    @slots.is_cleaning(update.slot)
       and (old self).flashes_quiet_tiles(update)
       and @cleaned_in_turn(old self, update)
   }
 
   claim if result.size > 0 {
     not (old self).is_in_a_round()
-      and (@slots.areas.size == 1 or any area in @slots.areas { area is none })
+      and (@slots.running.size == 1 or any held in @slots.running { held is none })
   }
 
   claim (old self).is_in_a_round() or not @slots.have_one_to_spare() or @has_nothing_due()
-  claim @has_same_clock(old self) and @keeps_purposes(old self)
+  claim @has_same_clock(old self)
   claim never panics
   claim terminates
 
@@ -91,11 +91,11 @@ fn Planner.start_cleanings(edit self, climate: Climate) -> List<Update> {
     invariant every k, update in updates {
       Block.covering(update.area) == patches[k].block
         and update.waveform is :flash
-        and @is_cleaning[update.slot]
+        and @slots.is_cleaning(update.slot)
     }
 
-    invariant updates.size == done and @keeps_purposes(old self)
-    invariant @slots.areas.size == 1 or @slots.free_count() >= 1
+    invariant updates.size == done
+    invariant @slots.running.size == 1 or @slots.free_count() >= 1
 
     slot = @slots.first_spare() else break
     updates.push(@start(slot, patch.block, :cleaning, climate))
@@ -113,7 +113,7 @@ fn Planner.due_patches(self) -> List<Patch> {
   var due = @due_tiles()
   spec tiles = due
   unquiet = @unquiet_blocks()
-  regions = merge.merge(edit due, unquiet, @slots.areas.size, _ => Waveform.flash.base_time)
+  regions = merge.merge(edit due, unquiet, @slots.running.size, _ => Waveform.flash.base_time)
   prove every region in regions { @is_quiet_block(region.block) and @is_due_in(region.block) }
   prove every i in 0..@states.size {
     if @counts_as_due(i) {

@@ -69,7 +69,7 @@ spec fn is_earliest_end(
 }
 
 spec fn Planner.is_in_a_round(self) -> Bool {
-  any is_cleaning in @is_cleaning { is_cleaning }
+  any held in @slots.running { held is some(busy) and busy.purpose is :cleaning }
 }
 
 // A tile is due, and nothing stands in the way of a round of cleanings.
@@ -99,14 +99,7 @@ spec fn Planner.cleaned_in_turn(self, before: Planner, update: Update) -> Bool {
 spec fn Planner.had_room_to_clean(self, before: Planner) -> Bool {
   not before.is_in_a_round()
     and (every state in @states { not state.is_ready() })
-    and (@slots.areas.size == 1 or any area in @slots.areas { area is none })
-}
-
-// Each update that was running is still known as a cleaning, or still isn't.
-spec fn Planner.keeps_purposes(self, before: Planner) -> Bool {
-  @is_cleaning.size == before.is_cleaning.size and every slot, area in before.slots.areas {
-    area is none or @is_cleaning[slot] == before.is_cleaning[slot]
-  }
+    and (@slots.running.size == 1 or any held in @slots.running { held is none })
 }
 
 spec fn Planner.has_same_clock(self, before: Planner) -> Bool {

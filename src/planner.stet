@@ -7,7 +7,7 @@ import ./geometry { Block, Length, Rect, avoids, tile_size }
 import ./merge { Region, are_apart }
 import ./pack { pack }
 import ./picture { Picture, level_in, locating }
-import ./slots { SlotCount, Slots, Update }
+import ./slots { Purpose, RunningUpdate, SlotCount, Slots, Update }
 import ./tally { Tally }
 import ./waveform { Allowance, Climate, Waveform, Wear, choose }
 
@@ -19,9 +19,6 @@ data TileState {
   wear: Wear = Wear {},
   since: Int = 0,
 }
-
-// Why an update is started. A flash that was requested counts as a change.
-type Purpose = change | cleaning
 
 pub type Planner {
   // The last picture that was submitted.
@@ -36,8 +33,6 @@ pub type Planner {
   // When each tile's last update ended. It's apart from `states`, which is read far more often.
   ended_at: List<Time>,
   slots: Slots,
-  // For each slot, whether it's running a cleaning.
-  is_cleaning: List<Bool>,
   requests: Int = 0,
   now: Time = 0,
   shortcuts: Shortcuts,
@@ -54,8 +49,8 @@ pub type Planner {
     state.change is :reset or state.change == change_between(@frame.tiles[i], @wanted.tiles[i])
   }
   // A tile is busy exactly while a slot is driving it.
-  claim every area in @slots.areas {
-    if area is some(running) { @frame.is_whole_tiles(running) }
+  claim every held in @slots.running {
+    if held is some(busy) { @frame.is_whole_tiles(busy.area) }
   }
   claim every i, state in @states { state.is_busy == @slots.drive_tile(i, @frame.columns()) }
   claim every state in @states { state.wear.is_within(@allowance) }
@@ -63,7 +58,7 @@ pub type Planner {
   // No change loses its place in line.
   claim @requests >= 0 and every state in @states { state.since <= @requests }
   claim every pub method { @keeps_the_line(old self) }
-  claim @slots.areas.size >= 1
+  claim @slots.running.size >= 1
   claim @ended_at.size == @states.size and every time in @ended_at { time <= @now }
   // The shortcuts overlook no change and no cleaning, and are up to date whenever they're polled.
   claim @shortcuts.waiting_count == @states.count(state => state.change is not :unchanged)
@@ -74,17 +69,12 @@ pub type Planner {
   claim every pub method {
     if (old self).is_ready_for_polling() { @is_ready_for_polling() }
   }
-  // No cleaning is held up by one that has ended.
-  claim @is_cleaning.size == @slots.areas.size
-    and every slot, area in @slots.areas { area is not none or not @is_cleaning[slot] }
   // Each kind of record is changed by only the methods that are named here.
   claim every pub method { @allowance == old @allowance }
   claim every pub method except [submit] { @wanted == old @wanted }
   claim every pub method except [plan] { @has_same_ink(old self) }
-  claim every pub method except [plan, finish] { @slots.areas == old @slots.areas }
-  claim every pub method except [finish] {
-    @keeps_purposes(old self) and @ended_at == old @ended_at
-  }
+  claim every pub method except [plan, finish] { @slots.running == old @slots.running }
+  claim every pub method except [finish] { @ended_at == old @ended_at }
   claim every pub method except [set_cleaning] { @cleaning == old @cleaning }
   claim every pub method except [report_time] { @now == old @now }
   claim every pub method except [request_flash] { @needs_no_new_flash(old self) }
@@ -109,7 +99,7 @@ pub fn Planner.new(
 ) -> Planner {
   claim result.wanted == old first and result.allowance == allowance
   claim every state in result.states { state.change is :reset }
-  claim result.slots.areas.size == slots and result.slots.are_all_free()
+  claim result.slots.running.size == slots and result.slots.are_all_free()
   claim result.slot_count() == slots and result.knows_nothing() and result.needs_panel_at_rest()
   claim result.cleaning is none and result.is_ready_for_polling()
 
@@ -123,7 +113,6 @@ pub fn Planner.new(
     states,
     ended_at,
     slots: Slots(slots),
-    is_cleaning: List.filled(slots, false),
   }
 }
 
@@ -212,21 +201,19 @@ pub fn Planner.plan(edit self, celsius: Int) -> List<Update> {
   claim @recorded(old self, result, Climate.at(celsius))
   claim every y in 0..@frame.height {
     every x in 0..@frame.width { @drew_pixel(old self, result, celsius, x, y) }
-  } by {
-    drawing_pixels(old self, self, result, celsius)
   }
 
   // No change is drawn more slowly than it has to be, so nothing flashes without a reason. No slot
   // is wasted, and the longest wait goes first.
   claim @is_saturated() and every update in result {
-    @is_cleaning[update.slot]
+    @slots.is_cleaning(update.slot)
       or ((old self).has_no_quicker(update, celsius) and @had_its_turn(old self, update))
   }
 
   // A cleaning is for a due tile, touches only quiet ones, and takes no slot that a change could
   // use.
   claim every update in result {
-    if @is_cleaning[update.slot] {
+    if @slots.is_cleaning(update.slot) {
       (old self).flashes_quiet_tiles(update)
         and @cleaned_in_turn(old self, update)
         and @had_room_to_clean(old self)
@@ -235,7 +222,7 @@ pub fn Planner.plan(edit self, celsius: Int) -> List<Update> {
 
   // Cleanings come last, and a round has as many as it may.
   claim every k in 1..result.size {
-    if @is_cleaning[result[k - 1].slot] { @is_cleaning[result[k].slot] }
+    if @slots.is_cleaning(result[k - 1].slot) { @slots.is_cleaning(result[k].slot) }
   }
 
   claim (old self).is_in_a_round() or not @slots.have_one_to_spare() or @has_nothing_due()
@@ -263,8 +250,13 @@ pub fn Planner.plan(edit self, celsius: Int) -> List<Update> {
   spec between = self
   cleanings = @start_cleanings(Climate.at(celsius))
   proof joining_batches(before, between, self, changes, cleanings, Climate.at(celsius))
+  proof drawing_pixels(before, self, changes + cleanings, celsius)
   proof leaving_tiles_alone(before, between, changes, Climate.at(celsius))
   proof leaving_tiles_alone(between, self, cleanings, Climate.at(celsius))
+  proof keeping_a_round(before, between, changes)
+  prove every update in changes { not @slots.is_cleaning(update.slot) }
+  prove every update in changes { @had_its_turn(before, update) }
+  prove if cleanings.size > 0 { @had_room_to_clean(before) }
   proof leaving_a_clean_page(before, between, self, changes, cleanings, Climate.at(celsius))
   @shortcuts.note_plan()
   @refresh_shortcuts()
@@ -280,7 +272,7 @@ fn Planner.start_changes(edit self, celsius: Int) -> List<Update> {
     every state in @states { state.change is :unchanged }
   }
 
-  claim @has_same_clock(old self) and @is_cleaning == old @is_cleaning
+  claim @has_same_clock(old self) and every update in result { not @slots.is_cleaning(update.slot) }
   claim never panics
   claim terminates
 
@@ -291,7 +283,8 @@ fn Planner.start_changes(edit self, celsius: Int) -> List<Update> {
     invariant every k in done..regions.size { @can_start(regions[k].block) }
     invariant @took_slots(old self, updates) and @recorded(old self, updates, climate)
     invariant every update in updates { (old self).is_quickest(update, climate) }
-    invariant updates.size == done and @is_cleaning == old @is_cleaning
+    invariant updates.size == done
+      and every update in updates { not @slots.is_cleaning(update.slot) }
     invariant @slots.free_count() == (old self).slots.free_count() - done
 
     slot = @slots.first_free() else break
@@ -309,16 +302,15 @@ fn Planner.start_changes(edit self, celsius: Int) -> List<Update> {
 // Records that a slot's update has been drawn.
 pub fn Planner.finish(edit self, slot: Size) {
   require @running_area(slot) is not none
-  claim @slots.areas == (old @slots.areas).with_item_at(slot, none)
-  claim @is_cleaning == (old @is_cleaning).with_item_at(slot, false)
+  claim @slots.running == (old @slots.running).with_item_at(slot, none)
 
   // The pause starts again for just the tiles that the update covered.
-  claim (old @slots.areas)[slot] is some(ended) and every i, was in old @ended_at {
-    @ended_at[i] == if Block.covering(ended).has_tile(i, @frame.columns()) { @now } else { was }
+  claim (old @slots.running)[slot] is some(ended) and every i, was in old @ended_at {
+    @ended_at[i]
+      == if Block.covering(ended.area).has_tile(i, @frame.columns()) { @now } else { was }
   }
 
   area = @slots.release(slot)
-  @is_cleaning[slot] = false
   covered = @frame.tile_indexes(Block.covering(area))
   for done, i in covered {
     invariant every k, was in old @states {
@@ -340,12 +332,17 @@ pub fn Planner.finish(edit self, slot: Size) {
   @refresh_shortcuts()
 }
 
-pub fn Planner.slot_count(self) -> Size { @slots.areas.size }
+pub fn Planner.slot_count(self) -> Size { @slots.running.size }
 
 pub fn Planner.running_area(self, slot: Size) -> Rect? {
-  claim if slot < @slots.areas.size { result == @slots.areas[slot] } else { result is none }
+  claim if slot < @slots.running.size {
+    result == @slots.running[slot]?.area
+  } else {
+    result is none
+  }
 
-  try @slots.areas.get(slot)
+  held = try @slots.running.get(slot)
+  held?.area
 }
 
 // The most quick updates and the most ghost points of any tile that the area touches, which may be
@@ -389,7 +386,7 @@ pub fn Planner.needs_panel_at_rest(self) -> Bool {
 fn Planner.waiting_regions(self, climate: Climate) -> List<Region> {
   claim are_apart(result) and every region in result { @can_start(region.block) }
   claim @is_line_of(result)
-  claim if @slots.are_all_free() { result.size <= @slots.areas.size }
+  claim if @slots.are_all_free() { result.size <= @slots.running.size }
 
   var tiles = @ready_tiles()
   if tiles.is_empty() { return [] }
@@ -400,7 +397,7 @@ fn Planner.waiting_regions(self, climate: Climate) -> List<Region> {
 
   // The limit counts busy slots too. Squeezing distant changes into the last free slot would wear
   // and block everything between them, to save a short wait.
-  regions = merge.merge(edit tiles, @slots.blocks(), @slots.areas.size, region => {
+  regions = merge.merge(edit tiles, @slots.blocks(), @slots.running.size, region => {
     if spent.count(region.block) > 0 { return Waveform.flash.base_time }
     choose(region.change, region.wear, climate, @allowance).base_time
   })
@@ -444,10 +441,11 @@ fn Planner.start(
   purpose: Purpose,
   climate: Climate,
 ) -> Update {
-  proved require slot < @slots.areas.size, @slots.areas[slot] is none, @can_start(block)
+  proved require slot < @slots.running.size, @slots.running[slot] is none, @can_start(block)
   proved require @has_begun
   claim result.slot == slot and Block.covering(result.area) == block
-  claim @slots.areas == (old @slots.areas).with_item_at(slot, result.area)
+  claim @slots.running
+    == (old @slots.running).with_item_at(slot, RunningUpdate { area: result.area, purpose })
   claim @recorded(old self, [result], climate) and @frame.is_whole_tiles(result.area)
   claim if purpose is :cleaning {
     result.waveform is :flash
@@ -455,7 +453,6 @@ fn Planner.start(
     (old self).is_quickest(result, climate)
   }
 
-  claim @is_cleaning == (old @is_cleaning).with_item_at(slot, purpose is :cleaning)
   claim never panics
 
   covered = @frame.tile_indexes(block)
@@ -464,8 +461,7 @@ fn Planner.start(
   prove every i in covered { update.covers_tile(i, @frame.columns()) }
 
   // allow(slow-guard): It's one pass over the slots for each update.
-  @slots.occupy(update)
-  @is_cleaning[slot] = purpose is :cleaning
+  @slots.occupy(update, purpose)
   var drawn = 0
   for done, i in covered {
     invariant @shortcuts.waiting_count - drawn

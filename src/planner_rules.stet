@@ -12,13 +12,13 @@ pub spec fn Planner.will_flash(self, area: Rect) -> Bool {
 // The updates have taken slots that were free, one each, and the other slots are as they were. None
 // of them shares a pixel with another, or with one that was running.
 spec fn Planner.took_slots(self, before: Planner, updates: [Update]) -> Bool {
-  @slots.areas.size == before.slots.areas.size
+  @slots.running.size == before.slots.running.size
     and (every update in updates {
-      update.slot < @slots.areas.size
-        and before.slots.areas[update.slot] is none
-        and @slots.areas[update.slot] == update.area
-        and every area in before.slots.areas {
-          if area is some(busy) { not busy.overlaps(update.area) }
+      update.slot < @slots.running.size
+        and before.slots.running[update.slot] is none
+        and @slots.running[update.slot]?.area == update.area
+        and every held in before.slots.running {
+          if held is some(busy) { not busy.area.overlaps(update.area) }
         }
     })
     and (every i, first in updates {
@@ -26,8 +26,8 @@ spec fn Planner.took_slots(self, before: Planner, updates: [Update]) -> Bool {
         i == j or (first.slot != second.slot and not first.area.overlaps(second.area))
       }
     })
-    and every slot, area in @slots.areas {
-      area == before.slots.areas[slot] or any update in updates { update.slot == slot }
+    and every slot, held in @slots.running {
+      held == before.slots.running[slot] or any update in updates { update.slot == slot }
     }
 }
 
@@ -117,7 +117,7 @@ spec fn Planner.could_draw(self, i: Int, waveform: Waveform, celsius: Int) -> Bo
 
 // There's no free slot, or else nothing that one could draw.
 pub spec fn Planner.is_saturated(self) -> Bool {
-  (every area in @slots.areas { area is not none })
+  (every held in @slots.running { held is not none })
     or every state in @states { not state.is_ready() }
 }
 

@@ -84,7 +84,7 @@ pub fn Planner.may_have_updates(self) -> Bool {
 // Whether nothing is running and nothing is left to draw, and no tile is due a cleaning.
 pub fn Planner.is_idle(self) -> Bool {
   claim if result {
-    @frame == @wanted and every area in @slots.areas { area is none }
+    @frame == @wanted and every held in @slots.running { held is none }
   }
 
   claim result

@@ -49,11 +49,11 @@ proof fn clearing_the_slots(planner: Planner, block: Block) {
 
   claim planner.slots.are_clear_of(block)
 
-  prove every area in planner.slots.areas {
-    if area is some(busy) { not Block.covering(busy).overlaps(block) }
+  prove every held in planner.slots.running {
+    if held is some(busy) { not Block.covering(busy.area).overlaps(block) }
   } by {
-    if area is some(busy) and Block.covering(busy).overlaps(block) {
-      running = Block.covering(busy)
+    if held is some(busy) and Block.covering(busy.area).overlaps(block) {
+      running = Block.covering(busy.area)
       corner = max(running.top, block.top) * columns + max(running.left, block.left)
       prove running.has_tile(corner, columns) and block.has_tile(corner, columns)
     }
@@ -93,6 +93,13 @@ proof fn leaving_tiles_alone(before: Planner, after: Planner, updates: [Update],
       or (state == before.states[i]
         and every update in updates { not update.covers_tile(i, after.frame.columns()) })
   }
+}
+
+// Starting changes neither begins a round of cleanings nor ends one.
+proof fn keeping_a_round(before: Planner, after: Planner, changes: [Update]) {
+  require after.took_slots(before, changes)
+  require every update in changes { not after.slots.is_cleaning(update.slot) }
+  claim after.is_in_a_round() == before.is_in_a_round()
 }
 
 // Two batches of updates, one after the other, are recorded as one.
