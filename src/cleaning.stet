@@ -9,8 +9,18 @@ pub data Cleaning { pause: Duration, threshold: Int } where pause >= 0s and thre
 // Microseconds since the planner was made. A Duration would stop counting after one endless sleep.
 type Time = i128 where it >= 0
 
-// A rectangle to clean, and when the last update ended on its due tile that's been quiet longest.
-data Patch { block: Block, since: Time }
+// Ghosts that are due a cleaning. Of the tiles that have them, one has been left alone since
+// `ended_at`, and none for longer.
+data Ghosts { ended_at: Time }
+
+Ghosts is Need {
+  fn join(self, other: Ghosts) -> Ghosts { Ghosts { ended_at: min(@ended_at, other.ended_at) } }
+
+  spec fn place_in_line(self) -> Int { @ended_at }
+}
+
+// A rectangle to clean.
+type Patch = Region<Ghosts>
 
 // Turns cleaning on, changes it, or with none turns it off. A cleaning that has started carries on.
 pub fn Planner.set_cleaning(edit self, cleaning: Cleaning?) {
@@ -113,34 +123,26 @@ fn Planner.due_patches(self) -> List<Patch> {
   var due = @due_tiles()
   spec tiles = due
   unquiet = @unquiet_blocks()
-  regions = merge.merge(edit due, unquiet, @slots.running.size, _ => Waveform.flash.base_time)
-  prove every region in regions { @is_quiet_block(region.block) and @is_due_in(region.block) }
-  prove every i in 0..@states.size {
-    if @counts_as_due(i) {
-      any region in regions { region.block.has_tile(i, @frame.columns()) }
-    }
-  }
-
-  patches = regions.map(region => @patch_of(region.block))
-  patches.sorted_by(patch => patch.since)
+  patches = merge.merge(edit due, unquiet, @slots.running.size, _ => Waveform.flash.base_time)
+  proof dating_patches(self, tiles, patches)
+  prove every patch in patches { @is_quiet_block(patch.block) }
+  patches.sorted_by(patch => patch.need.ended_at)
 }
 
-// Their times don't fit in a Region, so it's `patch_of` that dates each rectangle.
-fn Planner.due_tiles(self) -> List<Region> {
+fn Planner.due_tiles(self) -> List<Patch> {
   claim every tile in result {
-    tile.block.is_one_tile() and @is_quiet_block(tile.block) and @is_due_in(tile.block)
+    tile.block.is_one_tile() and @is_quiet_block(tile.block) and @is_due_in(tile)
   }
 
   claim every i in 0..@states.size {
-    if @counts_as_due(i) {
-      any tile in result { tile.block.has_tile(i, @frame.columns()) }
-    }
+    if @counts_as_due(i) { @has_patch_in(i, result) }
   }
 
-  var tiles = List<Region>()
-  for i, state in @states {
-    if not @is_due(i) { continue }
-    tiles.push(Region { block: @frame.block_at(i), change: :reset, wear: state.wear, since: 0 })
+  var tiles = List<Patch>()
+  for i, ended_at in @ended_at {
+    if @is_due(i) {
+      tiles.push(Region { block: @frame.block_at(i), need: Ghosts { ended_at } })
+    }
   }
 
   tiles
@@ -169,26 +171,6 @@ fn Planner.unquiet_blocks(self) -> List<Block> {
   }
 
   pack(tiles)
-}
-
-fn Planner.patch_of(self, block: Block) -> Patch {
-  proved require @frame.has_block(block), @is_due_in(block)
-  claim result.block == block and @is_dated(result)
-
-  var since = @now
-  covered = @frame.tile_indexes(block)
-  for done, i in covered {
-    invariant every k in covered[..done] {
-      if @counts_as_due(k) { since <= @ended_at[k] }
-    }
-
-    invariant since == @now
-      or any k in covered[..done] { @counts_as_due(k) and since == @ended_at[k] }
-
-    if @is_due(i) { since = min(since, @ended_at[i]) }
-  }
-
-  Patch { block, since }
 }
 
 fn Planner.is_quiet(self, i: Size) -> Bool {

@@ -5,7 +5,7 @@
 part of merge
 
 // The boxes don't overlap each other or a busy block, and every tile is in one.
-spec fn are_clear_boxes(boxes: [Region], tiles: [Region], busy: [Block]) -> Bool {
+spec fn are_clear_boxes<N: Need>(boxes: [Region<N>], tiles: [Region<N>], busy: [Block]) -> Bool {
   are_apart(boxes) and (every box in boxes { avoids(box.block, busy) }) and every tile in tiles {
     any box in boxes { box.block.contains(tile.block) }
   }
@@ -14,12 +14,12 @@ spec fn are_clear_boxes(boxes: [Region], tiles: [Region], busy: [Block]) -> Bool
 // The box around each cluster, in the order of their first tiles. It's none if there are more than
 // `limit`, or if one runs into another or a busy block. A tile that lies in an earlier cluster's
 // box counts as part of that cluster.
-fn find_clusters(tiles: [Region], busy: [Block], limit: Int) -> List<Region>? {
+fn find_clusters<N: Need>(tiles: [Region<N>], busy: [Block], limit: Int) -> List<Region<N>>? {
   proved require tiles.size > 0, are_single(tiles)
   claim if result is some(clusters) { are_clear_boxes(clusters, tiles, busy) }
   claim terminates
 
-  var unvisited = Grid(tiles), clusters = List<Region>()
+  var unvisited = Grid(tiles), clusters = List<Region<N>>()
   for tile in tiles {
     if clusters.any(cluster => cluster.block.contains(tile.block)) { continue }
     if clusters.size >= limit { return none }
@@ -34,19 +34,19 @@ fn find_clusters(tiles: [Region], busy: [Block], limit: Int) -> List<Region>? {
   clusters
 }
 
-fn runs_into(block: Block, regions: [Region]) -> Bool {
+fn runs_into<N: Need>(block: Block, regions: [Region<N>]) -> Bool {
   regions.any(region => region.block.overlaps(block))
 }
 
-fn splits_any(groups: [Group], clusters: [Region]) -> Bool {
+fn splits_any<N: Need>(groups: [Group<N>], clusters: [Region<N>]) -> Bool {
   not clusters.all(cluster => groups.any(group => group.region.block.contains(cluster.block)))
 }
 
 // Whether the groups split a cluster, and cost no less than drawing each cluster whole.
-fn splits_for_nothing(
-  groups: [Group],
-  clusters: [Region],
-  time_for: fn(Region) -> Duration,
+fn splits_for_nothing<N: Need>(
+  groups: [Group<N>],
+  clusters: [Region<N>],
+  time_for: fn(Region<N>) -> Duration,
 ) -> Bool {
   splits_any(groups, clusters)
     and groups.sum(group => i128(cost(group.region, time_for)))
@@ -54,16 +54,16 @@ fn splits_for_nothing(
 }
 
 // Lets clusters share a box, if nothing else is in its way and parting them wouldn't save enough.
-fn share_boxes(
-  clusters: [Region],
+fn share_boxes<N: Need>(
+  clusters: [Region<N>],
   busy: [Block],
-  time_for: fn(Region) -> Duration,
-) -> List<Region> {
+  time_for: fn(Region<N>) -> Duration,
+) -> List<Region<N>> {
   proved require are_apart(clusters), every cluster in clusters { avoids(cluster.block, busy) }
   claim are_clear_boxes(result, clusters, busy)
 
   // For each box, `separate_costs` has what its clusters would cost by themselves.
-  var boxes = List<Region>(), separate_costs = List<i128>()
+  var boxes = List<Region<N>>(), separate_costs = List<i128>()
   for done, cluster in clusters {
     invariant separate_costs.size == boxes.size and are_clear_boxes(boxes, clusters[..done], busy)
     invariant every sum in separate_costs {
@@ -102,14 +102,14 @@ fn share_boxes(
 }
 
 // Makes a group of the tiles in each box.
-fn group_by_box(edit tiles: [Region], boxes: [Region]) -> List<Group> {
+fn group_by_box<N: Need>(edit tiles: [Region<N>], boxes: [Region<N>]) -> List<Group<N>> {
   proved require are_clear_boxes(boxes, tiles, [])
   claim is_permutation(tiles, old tiles) and is_partition(result, tiles)
   claim every group in result {
     any box in boxes { box.block.contains(group.region.block) }
   }
 
-  var groups = List<Group>(), from = 0
+  var groups = List<Group<N>>(), from = 0
   for done, box in boxes {
     invariant is_boxed(groups, tiles, from, boxes, done)
 
@@ -125,14 +125,14 @@ fn group_by_box(edit tiles: [Region], boxes: [Region]) -> List<Group> {
 }
 
 // Tiles by their place in the box around them, in reading order.
-type Grid { box: Block, cells: List<Region?> }
+type Grid<N: Need> { box: Block, cells: List<Region<N>?> }
   claim @cells.size == @box.tile_count()
 
-fn Grid.new(tiles: [Region]) -> Grid {
+fn Grid.new(tiles: [Region<N>]) -> Grid<N> {
   proved require tiles.size > 0, are_single(tiles)
 
   box = box_around(tiles).block
-  var cells = List<Region?>.filled(box.tile_count(), none)
+  var cells = List<Region<N>?>.filled(box.tile_count(), none)
   for tile in tiles {
     cells[place_in(box, tile.block.left, tile.block.top) else never] = tile
   }
@@ -141,7 +141,7 @@ fn Grid.new(tiles: [Region]) -> Grid {
 }
 
 // Removes the tiles that are joined to this one, and returns the box around them all.
-fn Grid.take_cluster(edit self, first: Region) -> Region {
+fn Grid.take_cluster(edit self, first: Region<N>) -> Region<N> {
   claim result.block.contains(first.block)
   claim terminates
 

@@ -1,4 +1,4 @@
-// Merges changed tiles into a few rectangles.
+// Merges tiles, to be changed or cleaned, into a few rectangles.
 //
 // It starts with one box around them all. If that runs into a busy block, it's first parted into
 // boxes that don't. Then boxes are cut in two along grid lines, wherever that saves enough, and
@@ -7,54 +7,57 @@
 
 part clusters, proofs/merge
 
-import ./change { Change, harder }
 import ./geometry { Axis, Block, avoids }
-import ./waveform { Wear }
 
 // A cut uses up a slot, so it has to save an eighth of its box's cost, and this much more. It's
 // what four tiles cost at the quickest waveform.
 const min_saving = 480
 const min_saving_share = 8
 
-// A block with the worst that any of its tiles brings: the hardest change, the most wear and the
-// longest wait. `since` counts up with each request to the planner.
-pub data Region { block: Block, change: Change, wear: Wear, since: Int }
+// What a tile needs done. Merging never looks inside it.
+pub trait Need: Plain + Equal {
+  // What it takes to serve both. That stands in line where the earlier of them does.
+  join(self, other: Self) -> Self
 
-pub fn Region.join(self, other: Region) -> Region {
-  Region {
-    block: @block.join(other.block),
-    change: harder(@change, other.change),
-    wear: @wear.worst(other.wear),
-    since: min(@since, other.since),
-  }
+  // The lower this is, the longer it has waited.
+  spec place_in_line(self) -> Int
 }
 
-pub spec fn Region.covers(self, tile: Region) -> Bool {
-  @block.contains(tile.block) and @since <= tile.since
+// A block, and what its tiles need between them.
+pub data Region<N: Need> { block: Block, need: N }
+
+pub fn Region.join(self, other: Region<N>) -> Region<N> {
+  Region { block: @block.join(other.block), need: @need.join(other.need) }
+}
+
+pub spec fn Region.covers(self, tile: Region<N>) -> Bool {
+  @block.contains(tile.block) and @need.place_in_line() <= tile.need.place_in_line()
 }
 
 // It covers all these tiles, with nothing to spare.
-pub spec fn Region.fits(self, tiles: [Region]) -> Bool {
+pub spec fn Region.fits(self, tiles: [Region<N>]) -> Bool {
   opaque
 
   (every tile in tiles { @covers(tile) }) and @is_made_of(tiles)
 }
 
 // Each of its edges touches one of these tiles, and one inside it has waited as long as it says.
-pub spec fn Region.is_made_of(self, tiles: [Region]) -> Bool {
+pub spec fn Region.is_made_of(self, tiles: [Region<N>]) -> Bool {
   (any tile in tiles { @covers(tile) and tile.block.left == @block.left })
     and (any tile in tiles { @covers(tile) and tile.block.top == @block.top })
     and (any tile in tiles { @covers(tile) and tile.block.right == @block.right })
     and (any tile in tiles { @covers(tile) and tile.block.bottom == @block.bottom })
-    and (any tile in tiles { @covers(tile) and tile.since == @since })
+    and (any tile in tiles {
+      @covers(tile) and tile.need.place_in_line() == @need.place_in_line()
+    })
 }
 
 // Each is a single tile, and none lies in a busy block.
-pub spec fn are_ready(tiles: [Region], busy: [Block]) -> Bool {
+pub spec fn are_ready<N: Need>(tiles: [Region<N>], busy: [Block]) -> Bool {
   every tile in tiles { tile.block.is_one_tile() and avoids(tile.block, busy) }
 }
 
-pub spec fn are_apart(regions: [Region]) -> Bool {
+pub spec fn are_apart<N: Need>(regions: [Region<N>]) -> Bool {
   every i, first in regions {
     every j, second in regions { i == j or not first.block.overlaps(second.block) }
   }
@@ -62,7 +65,7 @@ pub spec fn are_apart(regions: [Region]) -> Bool {
 
 // The regions don't overlap each other or a busy block, and every tile is in one. None is larger,
 // or has waited longer, than its tiles make it.
-pub spec fn is_cover(regions: [Region], tiles: [Region], busy: [Block]) -> Bool {
+pub spec fn is_cover<N: Need>(regions: [Region<N>], tiles: [Region<N>], busy: [Block]) -> Bool {
   are_apart(regions)
     and (every region in regions { avoids(region.block, busy) and region.is_made_of(tiles) })
     and (every tile in tiles {
@@ -70,20 +73,20 @@ pub spec fn is_cover(regions: [Region], tiles: [Region], busy: [Block]) -> Bool 
     })
 }
 
-data Cut { axis: Axis, line: Int, before: Region, after: Region, saving: Int }
+data Cut<N: Need> { axis: Axis, line: Int, before: Region<N>, after: Region<N>, saving: Int }
 
 // A box around `tiles[from..to]`, and the cut that it would get next.
-data Group { from: Size, to: Size, region: Region, cut: Cut? = none }
+data Group<N: Need> { from: Size, to: Size, region: Region<N>, cut: Cut<N>? = none }
 
 // Covers the tiles with regions. If no busy block is in their way, there are at most `limit`.
 // Otherwise there may be more, even where fewer would do. `time_for` says how long a region would
 // take to draw. The tiles are left in a new order.
-pub fn merge(
-  edit tiles: [Region],
+pub fn merge<N: Need>(
+  edit tiles: [Region<N>],
   busy: [Block],
   limit: Int,
-  time_for: fn(Region) -> Duration,
-) -> List<Region> {
+  time_for: fn(Region<N>) -> Duration,
+) -> List<Region<N>> {
   proved require are_ready(tiles, busy)
   claim is_cover(result, old tiles, busy)
   claim if busy.size == 0 { result.size <= max(limit, 1) }
@@ -101,7 +104,7 @@ pub fn merge(
   groups.map(group => group.region)
 }
 
-pub fn box_around(tiles: [Region]) -> Region {
+pub fn box_around<N: Need>(tiles: [Region<N>]) -> Region<N> {
   require tiles.size > 0
   claim result.fits(tiles)
 
@@ -113,13 +116,13 @@ pub fn box_around(tiles: [Region]) -> Region {
 // There are two ways to get around busy blocks. Cutting along their edges always works, but can
 // leave a cluster in scraps. When it does, the clusters get boxes of their own instead, provided
 // that they're few and well apart.
-fn group_around(
-  edit tiles: [Region],
-  whole: Group,
+fn group_around<N: Need>(
+  edit tiles: [Region<N>],
+  whole: Group<N>,
   busy: [Block],
   limit: Int,
-  time_for: fn(Region) -> Duration,
-) -> List<Group> {
+  time_for: fn(Region<N>) -> Duration,
+) -> List<Group<N>> {
   proved require are_ready(tiles, busy), is_partition([whole], tiles)
   claim is_permutation(tiles, old tiles) and is_partition(result, tiles)
   claim every group in result { avoids(group.region.block, busy) }
@@ -142,19 +145,19 @@ fn group_around(
 }
 
 // Makes only the cuts that it takes to get around the busy blocks.
-fn cut_along_edges(
-  edit tiles: [Region],
-  whole: Group,
+fn cut_along_edges<N: Need>(
+  edit tiles: [Region<N>],
+  whole: Group<N>,
   busy: [Block],
-  time_for: fn(Region) -> Duration,
-) -> List<Group> {
+  time_for: fn(Region<N>) -> Duration,
+) -> List<Group<N>> {
   proved require are_ready(tiles, busy), is_partition([whole], tiles)
   claim is_permutation(tiles, old tiles) and is_partition(result, tiles)
   claim every group in result { avoids(group.region.block, busy) }
   claim terminates
 
-  var blocked: List<Group> = [whole]
-  var groups = List<Group>()
+  var blocked: List<Group<N>> = [whole]
+  var groups = List<Group<N>>()
   while blocked.pop() is some(group) {
     invariant is_permutation(tiles, old tiles) and are_ready(tiles, busy)
     invariant is_partition(groups + blocked, tiles)
@@ -180,12 +183,12 @@ fn cut_along_edges(
 }
 
 // Makes the cuts that save the most, while there's room for more groups.
-fn cut_for_savings(
-  edit tiles: [Region],
-  take uncut: List<Group>,
+fn cut_for_savings<N: Need>(
+  edit tiles: [Region<N>],
+  take uncut: List<Group<N>>,
   limit: Int,
-  time_for: fn(Region) -> Duration,
-) -> List<Group> {
+  time_for: fn(Region<N>) -> Duration,
+) -> List<Group<N>> {
   proved require is_partition(uncut, tiles), are_single(tiles)
   claim is_permutation(tiles, old tiles) and is_partition(result, tiles)
   claim lie_within(result, old uncut)
@@ -214,11 +217,15 @@ fn cut_for_savings(
 
 // How much of the panel a region ties up, in tiles times milliseconds. Making this small keeps
 // distant changes apart, and keeps a photo or a worn tile from slowing the text beside it.
-fn cost(region: Region, time_for: fn(Region) -> Duration) -> Int {
+fn cost<N: Need>(region: Region<N>, time_for: fn(Region<N>) -> Duration) -> Int {
   region.block.tile_count() * time_for(region).ms()
 }
 
-fn worthwhile_cut(tiles: [Region], group: Group, time_for: fn(Region) -> Duration) -> Cut? {
+fn worthwhile_cut<N: Need>(
+  tiles: [Region<N>],
+  group: Group<N>,
+  time_for: fn(Region<N>) -> Duration,
+) -> Cut<N>? {
   proved require group.fits(tiles), are_single(tiles)
   claim if result is some(cut) { cut.divides(tiles[group.from..group.to]) }
 
@@ -226,17 +233,21 @@ fn worthwhile_cut(tiles: [Region], group: Group, time_for: fn(Region) -> Duratio
   if saves_enough(cut.saving, group.region, time_for) { cut } else { none }
 }
 
-fn saves_enough(saving: i128, box: Region, time_for: fn(Region) -> Duration) -> Bool {
+fn saves_enough<N: Need>(
+  saving: i128,
+  box: Region<N>,
+  time_for: fn(Region<N>) -> Duration,
+) -> Bool {
   saving >= min_saving + cost(box, time_for) / min_saving_share
 }
 
 // The cut that saves the most. With an obstacle, it has to run along one of that block's edges.
-fn best_cut(
-  tiles: [Region],
-  group: Group,
+fn best_cut<N: Need>(
+  tiles: [Region<N>],
+  group: Group<N>,
   obstacle: Block?,
-  time_for: fn(Region) -> Duration,
-) -> Cut? {
+  time_for: fn(Region<N>) -> Duration,
+) -> Cut<N>? {
   proved require group.fits(tiles), are_single(tiles)
   claim if result is some(cut) { cut.divides(tiles[group.from..group.to]) }
   claim if obstacle is some(block) and has_edge_inside(block, group.region.block) {
@@ -249,13 +260,13 @@ fn best_cut(
   if across is some(cut) and cut.saving >= down.saving { cut } else { down }
 }
 
-fn best_cut_along(
+fn best_cut_along<N: Need>(
   axis: Axis,
-  tiles: [Region],
-  box: Region,
+  tiles: [Region<N>],
+  box: Region<N>,
   obstacle: Block?,
-  time_for: fn(Region) -> Duration,
-) -> Cut? {
+  time_for: fn(Region<N>) -> Duration,
+) -> Cut<N>? {
   proved require box.fits(tiles), are_single(tiles)
   claim if result is some(cut) { cut.divides(tiles) }
   claim if obstacle is some(block)
@@ -278,7 +289,7 @@ fn best_cut_along(
   }
 
   uncut = cost(box, time_for)
-  var best: Cut? = none, passed: Region? = none
+  var best: Cut<N>? = none, passed: Region<N>? = none
   for i, strip in strips {
     invariant passed == joined(tiles, axis, start, start + i)
     invariant if obstacle is some(block) and has_edge_between(block, axis, start, start + i) {
@@ -302,7 +313,7 @@ fn best_cut_along(
 }
 
 // Joins the tiles in each of a box's columns, or each of its rows.
-fn strips_of(tiles: [Region], box: Block, axis: Axis) -> List<Region?> {
+fn strips_of<N: Need>(tiles: [Region<N>], box: Block, axis: Axis) -> List<Region<N>?> {
   spec first = box.start(axis)
 
   proved require first < box.end(axis)
@@ -311,7 +322,7 @@ fn strips_of(tiles: [Region], box: Block, axis: Axis) -> List<Region?> {
   claim every i, strip in result { strip == joined(tiles, axis, first + i, first + i + 1) }
 
   start = box.start(axis)
-  var strips = List<Region?>.filled(box.end(axis) - start, none)
+  var strips = List<Region<N>?>.filled(box.end(axis) - start, none)
   for done, tile in tiles {
     invariant every i, strip in strips {
       strip == joined(tiles[..done], axis, start + i, start + i + 1)
@@ -328,12 +339,12 @@ fn may_cut_at(axis: Axis, line: Int, obstacle: Block?) -> Bool {
   line == block.start(axis) or line == block.end(axis)
 }
 
-inline fn absorb(edit total: Region?, region: Region) {
+inline fn absorb<N: Need>(edit total: Region<N>?, region: Region<N>) {
   total = if total is some(so_far) { so_far.join(region) } else { region }
 }
 
 // Moves the group's tiles to their sides of the cut, and returns the two halves.
-fn split(edit tiles: [Region], group: Group, cut: Cut) -> [Group; 2] {
+fn split<N: Need>(edit tiles: [Region<N>], group: Group<N>, cut: Cut<N>) -> [Group<N>; 2] {
   proved require group.fits(tiles), are_single(tiles), cut.divides(tiles[group.from..group.to])
   claim is_split(group, result, old tiles, tiles)
 
@@ -346,8 +357,8 @@ fn split(edit tiles: [Region], group: Group, cut: Cut) -> [Group; 2] {
 }
 
 // Moves those of `tiles[from..to]` that belong in front to the front, and returns where they end.
-fn gather(
-  edit tiles: [Region],
+fn gather<N: Need>(
+  edit tiles: [Region<N>],
   from: Size,
   to: Size,
   belongs_in_front: pure fn(Block) -> Bool,

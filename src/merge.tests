@@ -1,7 +1,14 @@
 import random
+import ./change { Change }
+import ./demand { Demand }
+import ./waveform { Wear }
 
-fn sample_time(region: Region) -> Duration {
-  if region.change is :mono_to_mono { 120ms } else { 450ms }
+fn fresh_tile(block: Block, change: Change) -> Region<Demand> {
+  Region { block, need: Demand { change, wear: Wear {}, first_request: 0 } }
+}
+
+fn sample_time(region: Region<Demand>) -> Duration {
+  if region.need.change is :mono_to_mono { 120ms } else { 450ms }
 }
 
 // In a map, t is a tile of text, p is one of a photo, # is busy and a space ends a row. The result
@@ -10,15 +17,13 @@ fn merged(map: Str, limit: Int) -> Text {
   require map.size <= 4096  // No picture is more tiles than this across or down.
 
   rows = map.split(' ').list()
-  var tiles = List<Region>(), busy = List<Block>()
+  var tiles = List<Region<Demand>>(), busy = List<Block>()
   for y, row in rows {
     for x, mark in row.bytes {
       block = Block.of_tile(x, y)
       change: Change = if mark == 'p' { :to_any_gray } else { :mono_to_mono }
       if mark == '#' { busy.push(block) }
-      if mark is 't' | 'p' {
-        tiles.push(Region { block, change, wear: Wear {}, since: 0 })
-      }
+      if mark is 't' | 'p' { tiles.push(fresh_tile(block, change)) }
     }
   }
 
@@ -48,7 +53,7 @@ test merged {
 }
 
 test "regions hold every tile once, fit them tightly and avoid busy blocks" (seed: u32, count: u8) {
-  var rng = random.new(seed), busy = List<Block>(), tiles = List<Region>()
+  var rng = random.new(seed), busy = List<Block>(), tiles = List<Region<Demand>>()
   for _ in 0..rng.below(4) {
     (x, y) = (rng.below(20), rng.below(20))
     busy.push(Block.of_tile(x, y).join(Block.of_tile(x + rng.below(6), y + rng.below(6))))
@@ -61,7 +66,8 @@ test "regions hold every tile once, fit them tightly and avoid busy blocks" (see
     }
 
     wear = Wear { quick_updates: u16(rng.below(99)), ghost: u16(rng.below(99)) }
-    tiles.push(Region { block, change: Change.all[1 + rng.below(5)], wear, since: rng.below(99) })
+    need = Demand { change: Change.all[1 + rng.below(5)], wear, first_request: rng.below(99) }
+    tiles.push(Region { block, need })
   }
 
   limit = 1 + rng.below(8)
@@ -82,10 +88,10 @@ test "regions hold every tile once, fit them tightly and avoid busy blocks" (see
       expect inside.map(tile => tile.block.end(axis)).max() == region.block.end(axis)
     }
 
-    expect inside.map(tile => Int(tile.change)).max() == Int(region.change)
-    expect inside.map(tile => tile.wear.quick_updates).max() == region.wear.quick_updates
-    expect inside.map(tile => tile.wear.ghost).max() == region.wear.ghost
-    expect inside.map(tile => tile.since).min() == region.since
+    expect inside.map(tile => Int(tile.need.change)).max() == Int(region.need.change)
+    expect inside.map(tile => tile.need.wear.quick_updates).max() == region.need.wear.quick_updates
+    expect inside.map(tile => tile.need.wear.ghost).max() == region.need.wear.ghost
+    expect inside.map(tile => tile.need.first_request).min() == region.need.first_request
   }
 }
 
@@ -135,7 +141,7 @@ test "no cluster of any shape is split to get around busy blocks that its box av
 
   // Nothing takes any time, so no cut saves any.
   clusters = slow_clusters(blocks)
-  var tiles = blocks.map(block => Region { block, change: :to_mono, wear: Wear {}, since: 0 })
+  var tiles = blocks.map(block => fresh_tile(block, :to_mono))
   regions = merge(edit tiles, busy, clusters.size + rng.below(2), _ => 0s)
   for cluster in clusters { expect regions.any(region => region.block.contains(cluster)) }
 }

@@ -3,8 +3,9 @@
 part cleaning, cleaning_rules, planner_rules, polling, proofs/cleaning, proofs/planner
 
 import ./change { Change, change_between, harder }
+import ./demand { Demand }
 import ./geometry { Block, Length, Rect, avoids, tile_size }
-import ./merge { Region, are_apart }
+import ./merge { Need, Region, are_apart }
 import ./pack { pack }
 import ./picture { Picture, level_in, locating }
 import ./slots { Purpose, RunningUpdate, SlotCount, Slots, Update }
@@ -12,12 +13,12 @@ import ./tally { Tally }
 import ./waveform { Allowance, Climate, Waveform, Wear, choose }
 
 // `change` takes the tile from the frame to the wanted picture, and has been waiting since request
-// number `since`. By default a tile needs a flash, because nobody knows what it shows.
+// number `first_request`. By default a tile needs a flash, because nobody knows what it shows.
 data TileState {
   change: Change = :reset,
   is_busy: Bool = false,
   wear: Wear = Wear {},
-  since: Int = 0,
+  first_request: Int = 0,
 }
 
 pub type Planner {
@@ -56,7 +57,7 @@ pub type Planner {
   claim every state in @states { state.wear.is_within(@allowance) }
   claim @has_begun or @slots.are_all_free()
   // No change loses its place in line.
-  claim @requests >= 0 and every state in @states { state.since <= @requests }
+  claim @requests >= 0 and every state in @states { state.first_request <= @requests }
   claim every pub method { @keeps_the_line(old self) }
   claim @slots.running.size >= 1
   claim @ended_at.size == @states.size and every time in @ended_at { time <= @now }
@@ -183,9 +184,13 @@ pub fn Planner.request_flash(edit self, area: Rect) {
   covered = @frame.tile_indexes(Block.covering(area))
   for done, i in covered {
     invariant every k, was in old @states {
-      since = if was.change is :unchanged { @requests } else { was.since }
+      first_request = if was.change is :unchanged { @requests } else { was.first_request }
       @states[k]
-        == if covered[..done].has(k) { TileState { ..was, change: :reset, since } } else { was }
+        == if covered[..done].has(k) {
+          TileState { ..was, change: :reset, first_request }
+        } else {
+          was
+        }
     }
 
     @shortcuts.note_request(@states[i].change, :reset)
@@ -383,7 +388,7 @@ pub fn Planner.needs_panel_at_rest(self) -> Bool {
 
 // The rectangles that could start now. The longest wait comes first, so that an animation can't
 // keep a slot to itself.
-fn Planner.waiting_regions(self, climate: Climate) -> List<Region> {
+fn Planner.waiting_regions(self, climate: Climate) -> List<Region<Demand>> {
   claim are_apart(result) and every region in result { @can_start(region.block) }
   claim @is_line_of(result)
   claim if @slots.are_all_free() { result.size <= @slots.running.size }
@@ -399,11 +404,11 @@ fn Planner.waiting_regions(self, climate: Climate) -> List<Region> {
   // and block everything between them, to save a short wait.
   regions = merge.merge(edit tiles, @slots.blocks(), @slots.running.size, region => {
     if spent.count(region.block) > 0 { return Waveform.flash.base_time }
-    choose(region.change, region.wear, climate, @allowance).base_time
+    choose(region.need.change, region.need.wear, climate, @allowance).base_time
   })
 
   proof lining_up(self, ready, regions)
-  regions.sorted_by(region => region.since)
+  regions.sorted_by(region => region.need.first_request)
 }
 
 // The tiles in the box that have no quick update left, so that any rectangle over one flashes. Busy
@@ -417,18 +422,18 @@ fn Planner.spent_tiles(self, box: Block) -> Tally {
 }
 
 // The tiles that have a change waiting, and aren't being driven.
-fn Planner.ready_tiles(self) -> List<Region> {
+fn Planner.ready_tiles(self) -> List<Region<Demand>> {
   claim every tile in result { tile.block.is_one_tile() and @can_start(tile.block) }
   claim every tile in result { @is_waiting_in(tile) }
   claim every i, state in @states {
     if state.is_ready() { @has_place_in(i, result) }
   }
 
-  var tiles = List<Region>()
+  var tiles = List<Region<Demand>>()
   for i, state in @states {
     if not state.is_ready() { continue }
-    block = @frame.block_at(i)
-    tiles.push(Region { block, change: state.change, wear: state.wear, since: state.since })
+    need = Demand { change: state.change, wear: state.wear, first_request: state.first_request }
+    tiles.push(Region { block: @frame.block_at(i), need })
   }
 
   tiles
@@ -535,7 +540,7 @@ fn TileState.is_ready(self) -> Bool { @change is not :unchanged and not @is_busy
 
 // A tile that's already waiting keeps its place in line, and one that needs a flash still does.
 inline fn TileState.request(edit self, change: Change, number: Int) {
-  if @change is :unchanged { @since = number }
+  if @change is :unchanged { @first_request = number }
   if @change is not :reset { @change = change }
 }
 

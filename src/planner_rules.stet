@@ -125,7 +125,7 @@ pub spec fn Planner.is_saturated(self) -> Bool {
 spec fn Planner.had_its_turn(self, before: Planner, update: Update) -> Bool {
   any i, drawn in before.states {
     drawn.is_ready() and update.covers_tile(i, @frame.columns()) and every left in @states {
-      if left.is_ready() { drawn.since <= left.since }
+      if left.is_ready() { drawn.first_request <= left.first_request }
     }
   }
 }
@@ -135,9 +135,9 @@ spec fn Planner.keeps_the_line(self, before: Planner) -> Bool {
   @states.size == before.states.size and every i, state in @states {
     state.change is :unchanged
       or if before.states[i].change is :unchanged {
-        state.since > before.requests
+        state.first_request > before.requests
       } else {
-        state.since == before.states[i].since
+        state.first_request == before.states[i].first_request
       }
   }
 }

@@ -9,35 +9,52 @@ spec fn Planner.is_quiet_block(self, block: Block) -> Bool {
   }
 }
 
-spec fn Planner.is_due_in(self, block: Block) -> Bool {
-  any i in 0..@states.size { @counts_as_due(i) and block.has_tile(i, @frame.columns()) }
+// A due tile in the patch has been left alone for just as long as the patch says.
+spec fn Planner.is_due_in(self, patch: Patch) -> Bool {
+  any i in 0..@states.size {
+    @counts_as_due(i)
+      and patch.block.has_tile(i, @frame.columns())
+      and @ended_at[i] == patch.need.ended_at
+  }
 }
 
-// Its time is that of the due tile in it that has been quiet longest.
-spec fn Planner.is_dated(self, patch: Patch) -> Bool {
-  (any i in 0..@states.size {
-    @counts_as_due(i) and patch.block.has_tile(i, @frame.columns()) and @ended_at[i] == patch.since
-  })
-    and every i in 0..@states.size {
-      if @counts_as_due(i) and patch.block.has_tile(i, @frame.columns()) {
-        patch.since <= @ended_at[i]
-      }
-    }
+// One of the patches has this tile, and has waited at least as long.
+spec fn Planner.has_patch_in(self, i: Int, patches: [Patch]) -> Bool {
+  require 0 <= i < @states.size
+
+  any patch in patches {
+    patch.block.has_tile(i, @frame.columns()) and patch.need.ended_at <= @ended_at[i]
+  }
 }
 
 spec fn Planner.is_round_of(self, patches: [Patch]) -> Bool {
-  (every patch in patches { @is_quiet_block(patch.block) and @is_dated(patch) })
+  (every patch in patches { @is_quiet_block(patch.block) and @is_due_in(patch) })
     and (every j, first in patches {
       every k, second in patches {
         (j == k or not first.block.overlaps(second.block))
-          and (j > k or first.since <= second.since)
+          and (j > k or first.need.ended_at <= second.need.ended_at)
       }
     })
     and every i in 0..@states.size {
-      if @counts_as_due(i) {
-        any patch in patches { patch.block.has_tile(i, @frame.columns()) }
-      }
+      if @counts_as_due(i) { @has_patch_in(i, patches) }
     }
+}
+
+proof fn dating_patches(planner: Planner, tiles: [Patch], patches: [Patch]) {
+  require every tile in tiles { planner.is_due_in(tile) }
+  require every i in 0..planner.states.size {
+    if planner.counts_as_due(i) { planner.has_patch_in(i, tiles) }
+  }
+
+  require every patch in patches { patch.is_made_of(tiles) }
+  require every tile in tiles {
+    any patch in patches { patch.covers(tile) }
+  }
+
+  claim every patch in patches { planner.is_due_in(patch) }
+  claim every i in 0..planner.states.size {
+    if planner.counts_as_due(i) { planner.has_patch_in(i, patches) }
+  }
 }
 
 // If a running update overlapped the block, the corner of their overlap would be a busy tile.
@@ -80,7 +97,7 @@ proof fn cleaning_in_turn(
   prove every i in 0..after.states.size {
     if after.counts_as_due(i) {
       before.counts_as_due(i)
-        and every k in 0..updates.size { patches[k].since <= after.ended_at[i] }
+        and every k in 0..updates.size { patches[k].need.ended_at <= after.ended_at[i] }
     }
   }
 }

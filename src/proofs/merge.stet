@@ -4,24 +4,24 @@
 
 part of merge
 
-spec fn are_single(tiles: [Region]) -> Bool {
+spec fn are_single<N: Need>(tiles: [Region<N>]) -> Bool {
   every tile in tiles { tile.block.is_one_tile() }
 }
 
 // The box around the tiles that lie between two grid lines.
-spec fn joined(tiles: [Region], axis: Axis, from: Int, to: Int) -> Region? {
+spec fn joined<N: Need>(tiles: [Region<N>], axis: Axis, from: Int, to: Int) -> Region<N>? {
   last = tiles.last() else return none
   rest = joined(tiles[..tiles.size - 1], axis, from, to)
   if from <= last.block.start(axis) < to { either(rest, last) } else { rest }
 }
 
-spec fn either(first: Region?, second: Region?) -> Region? {
+spec fn either<N: Need>(first: Region<N>?, second: Region<N>?) -> Region<N>? {
   a = first else return second
   b = second else return first
   a.join(b)
 }
 
-proof fn joining(tiles: [Region], axis: Axis, from: Int, middle: Int, to: Int) {
+proof fn joining<N: Need>(tiles: [Region<N>], axis: Axis, from: Int, middle: Int, to: Int) {
   require from <= middle <= to
   claim joined(tiles, axis, from, to)
     == either(joined(tiles, axis, from, middle), joined(tiles, axis, middle, to))
@@ -30,7 +30,7 @@ proof fn joining(tiles: [Region], axis: Axis, from: Int, middle: Int, to: Int) {
 }
 
 // The region covers just the tiles between two grid lines, and lies between them too.
-spec fn Region.fits_between(self, tiles: [Region], axis: Axis, from: Int, to: Int) -> Bool {
+spec fn Region.fits_between(self, tiles: [Region<N>], axis: Axis, from: Int, to: Int) -> Bool {
   opaque
 
   from <= @block.start(axis)
@@ -41,7 +41,7 @@ spec fn Region.fits_between(self, tiles: [Region], axis: Axis, from: Int, to: In
     }
 }
 
-proof fn joined_fits(tiles: [Region], axis: Axis, from: Int, to: Int) {
+proof fn joined_fits<N: Need>(tiles: [Region<N>], axis: Axis, from: Int, to: Int) {
   require are_single(tiles)
   claim match joined(tiles, axis, from, to) {
     some(region) => region.fits_between(tiles, axis, from, to)
@@ -51,14 +51,14 @@ proof fn joined_fits(tiles: [Region], axis: Axis, from: Int, to: Int) {
   if tiles.size > 0 { joined_fits(tiles[..tiles.size - 1], axis, from, to) }
 }
 
-spec fn Cut.divides(self, tiles: [Region]) -> Bool {
+spec fn Cut.divides(self, tiles: [Region<N>]) -> Bool {
   opaque
 
   @before.fits_between(tiles, @axis, 0, @line) and @after.fits_between(tiles, @axis, @line, 8192)
 }
 
 // Any line inside a tight box has tiles on both sides.
-proof fn sides_fit(tiles: [Region], box: Region, axis: Axis, line: Int) {
+proof fn sides_fit<N: Need>(tiles: [Region<N>], box: Region<N>, axis: Axis, line: Int) {
   spec start = box.block.start(axis)
   spec end = box.block.end(axis)
 
@@ -83,7 +83,7 @@ spec fn has_edge_inside(obstacle: Block, box: Block) -> Bool {
   not obstacle.contains(box) and obstacle.overlaps(box)
 }
 
-spec fn Group.fits(self, tiles: [Region]) -> Bool {
+spec fn Group.fits(self, tiles: [Region<N>]) -> Bool {
   @from < @to <= tiles.size
     and @region.fits(tiles[@from..@to])
     and if @cut is some(cut) { cut.divides(tiles[@from..@to]) }
@@ -92,11 +92,11 @@ spec fn Group.fits(self, tiles: [Region]) -> Bool {
 // A split or a box that's done lowers the total of this over the boxes that remain.
 spec fn Group.weight(self) -> Int { max(2 * (@to - @from) - 1, 0) }
 
-spec fn Group.is_apart_from(self, other: Group) -> Bool {
+spec fn Group.is_apart_from(self, other: Group<N>) -> Bool {
   (@to <= other.from or other.to <= @from) and not @region.block.overlaps(other.region.block)
 }
 
-spec fn is_partition(groups: [Group], tiles: [Region]) -> Bool {
+spec fn is_partition<N: Need>(groups: [Group<N>], tiles: [Region<N>]) -> Bool {
   opaque
 
   (every group in groups { group.fits(tiles) })
@@ -106,18 +106,18 @@ spec fn is_partition(groups: [Group], tiles: [Region]) -> Bool {
     and every k in 0..tiles.size { is_grouped(k, groups) }
 }
 
-spec fn is_grouped(k: Int, groups: [Group]) -> Bool {
+spec fn is_grouped<N: Need>(k: Int, groups: [Group<N>]) -> Bool {
   any group in groups { group.from <= k < group.to }
 }
 
-spec fn lie_within(groups: [Group], outer: [Group]) -> Bool {
+spec fn lie_within<N: Need>(groups: [Group<N>], outer: [Group<N>]) -> Bool {
   every group in groups {
     any other in outer { other.region.block.contains(group.region.block) }
   }
 }
 
 // Only `from..to` has changed, and only in its order.
-spec fn is_shuffled(before: [Region], after: [Region], from: Int, to: Int) -> Bool {
+spec fn is_shuffled<N: Need>(before: [Region<N>], after: [Region<N>], from: Int, to: Int) -> Bool {
   0 <= from <= to <= before.size
     and after.size == before.size
     and is_permutation(after, before)
@@ -125,12 +125,24 @@ spec fn is_shuffled(before: [Region], after: [Region], from: Int, to: Int) -> Bo
     and every k in 0..before.size { from <= k < to or after[k] == before[k] }
 }
 
-proof fn swapping(before: [Region], after: [Region], from: Int, to: Int, i: Int, j: Int) {
+proof fn swapping<N: Need>(
+  before: [Region<N>],
+  after: [Region<N>],
+  from: Int,
+  to: Int,
+  i: Int,
+  j: Int,
+) {
   require is_shuffled(before, after, from, to), from <= i < to, from <= j < to
   claim is_shuffled(before, after.swapped(i, j), from, to)
 }
 
-spec fn is_split(group: Group, halves: [Group], before: [Region], after: [Region]) -> Bool {
+spec fn is_split<N: Need>(
+  group: Group<N>,
+  halves: [Group<N>],
+  before: [Region<N>],
+  after: [Region<N>],
+) -> Bool {
   halves.size == 2
     and is_shuffled(before, after, group.from, group.to)
     and halves[0].from == group.from
@@ -142,7 +154,13 @@ spec fn is_split(group: Group, halves: [Group], before: [Region], after: [Region
     }
 }
 
-proof fn halving(group: Group, cut: Cut, middle: Int, before: [Region], after: [Region]) {
+proof fn halving<N: Need>(
+  group: Group<N>,
+  cut: Cut<N>,
+  middle: Int,
+  before: [Region<N>],
+  after: [Region<N>],
+) {
   require group.fits(before), are_single(before), cut.divides(before[group.from..group.to])
   require is_shuffled(before, after, group.from, group.to), group.from <= middle <= group.to
   require every k in group.from..middle { after[k].block.start(cut.axis) < cut.line }
@@ -159,10 +177,10 @@ proof fn halving(group: Group, cut: Cut, middle: Int, before: [Region], after: [
   stays_inside(cut.before, members, group.region.block)
 }
 
-proof fn side_fits(
-  region: Region,
-  tiles: [Region],
-  side: [Region],
+proof fn side_fits<N: Need>(
+  region: Region<N>,
+  tiles: [Region<N>],
+  side: [Region<N>],
   axis: Axis,
   from: Int,
   to: Int,
@@ -176,32 +194,37 @@ proof fn side_fits(
   claim region.fits(side) and side.size > 0
 }
 
-proof fn stays_inside(region: Region, tiles: [Region], bounds: Block) {
+proof fn stays_inside<N: Need>(region: Region<N>, tiles: [Region<N>], bounds: Block) {
   require region.is_made_of(tiles), every tile in tiles { bounds.contains(tile.block) }
   claim bounds.contains(region.block)
 }
 
-proof fn last_fits(rest: [Group], group: Group, tiles: [Region]) {
+proof fn last_fits<N: Need>(rest: [Group<N>], group: Group<N>, tiles: [Region<N>]) {
   require is_partition(rest + [group], tiles)
   claim group.fits(tiles)
 }
 
-proof fn obstacle_has_edge_inside(group: Group, tiles: [Region], busy: [Block], obstacle: Block) {
+proof fn obstacle_has_edge_inside<N: Need>(
+  group: Group<N>,
+  tiles: [Region<N>],
+  busy: [Block],
+  obstacle: Block,
+) {
   require group.fits(tiles), are_ready(tiles, busy), busy.has(obstacle)
   claim not obstacle.contains(group.region.block)
 }
 
-proof fn reordering(a: [Group], b: [Group], c: [Group], tiles: [Region]) {
+proof fn reordering<N: Need>(a: [Group<N>], b: [Group<N>], c: [Group<N>], tiles: [Region<N>]) {
   require is_partition(a + b + c, tiles)
   claim is_partition(a + c + b, tiles)
 }
 
-proof fn splitting_last(
-  rest: [Group],
-  group: Group,
-  halves: [Group],
-  before: [Region],
-  after: [Region],
+proof fn splitting_last<N: Need>(
+  rest: [Group<N>],
+  group: Group<N>,
+  halves: [Group<N>],
+  before: [Region<N>],
+  after: [Region<N>],
 ) {
   require is_partition(rest + [group], before), is_split(group, halves, before, after)
   claim is_partition(rest + halves, after)
@@ -209,7 +232,13 @@ proof fn splitting_last(
 
 // The groups divide the tiles before `from` among the boxes that are done, and the other tiles are
 // in the other boxes.
-spec fn is_boxed(groups: [Group], tiles: [Region], from: Int, boxes: [Region], done: Int) -> Bool {
+spec fn is_boxed<N: Need>(
+  groups: [Group<N>],
+  tiles: [Region<N>],
+  from: Int,
+  boxes: [Region<N>],
+  done: Int,
+) -> Bool {
   require 0 <= from <= tiles.size, 0 <= done <= boxes.size
 
   (every group in groups { group.to <= from and group.cut is none and group.fits(tiles) })
@@ -225,7 +254,12 @@ spec fn is_boxed(groups: [Group], tiles: [Region], from: Int, boxes: [Region], d
     }
 }
 
-proof fn covers_all(groups: [Group], tiles: [Region], original: [Region], busy: [Block]) {
+proof fn covers_all<N: Need>(
+  groups: [Group<N>],
+  tiles: [Region<N>],
+  original: [Region<N>],
+  busy: [Block],
+) {
   require is_partition(groups, tiles), is_permutation(tiles, original)
   require every group in groups { avoids(group.region.block, busy) }
   claim is_cover(groups.map(group => group.region), original, busy)

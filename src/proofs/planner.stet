@@ -38,31 +38,35 @@ proof fn drawing_a_pixel(
 }
 
 // A tile in the region has been ready for just as long as the region says.
-spec fn Planner.is_waiting_in(self, region: Region) -> Bool {
+spec fn Planner.is_waiting_in(self, region: Region<Demand>) -> Bool {
   any i, state in @states {
-    state.is_ready() and region.block.has_tile(i, @frame.columns()) and state.since == region.since
+    state.is_ready()
+      and region.block.has_tile(i, @frame.columns())
+      and state.first_request == region.need.first_request
   }
 }
 
 // One of the regions has this tile, and has waited at least as long.
-spec fn Planner.has_place_in(self, i: Int, regions: [Region]) -> Bool {
+spec fn Planner.has_place_in(self, i: Int, regions: [Region<Demand>]) -> Bool {
   require 0 <= i < @states.size
 
   any region in regions {
-    region.block.has_tile(i, @frame.columns()) and region.since <= @states[i].since
+    region.block.has_tile(i, @frame.columns())
+      and region.need.first_request <= @states[i].first_request
   }
 }
 
-spec fn Planner.is_line_of(self, regions: [Region]) -> Bool {
+spec fn Planner.is_line_of(self, regions: [Region<Demand>]) -> Bool {
   (every i, region in regions {
-    @is_waiting_in(region) and every j in i..regions.size { region.since <= regions[j].since }
+    @is_waiting_in(region)
+      and every j in i..regions.size { region.need.first_request <= regions[j].need.first_request }
   })
     and every i, state in @states {
       if state.is_ready() { @has_place_in(i, regions) }
     }
 }
 
-proof fn lining_up(planner: Planner, tiles: [Region], regions: [Region]) {
+proof fn lining_up(planner: Planner, tiles: [Region<Demand>], regions: [Region<Demand>]) {
   require every tile in tiles { planner.is_waiting_in(tile) }
   require every i, state in planner.states {
     if state.is_ready() { planner.has_place_in(i, tiles) }
@@ -83,7 +87,7 @@ proof fn lining_up(planner: Planner, tiles: [Region], regions: [Region]) {
 proof fn taking_turns(
   before: Planner,
   after: Planner,
-  regions: [Region],
+  regions: [Region<Demand>],
   updates: [Update],
   climate: Climate,
 ) {
@@ -101,7 +105,8 @@ proof fn taking_turns(
   // A tile that's still ready is in a region that didn't start, which stands behind all that did.
   prove every i, left in after.states {
     if left.is_ready() {
-      before.states[i] == left and every k in 0..updates.size { regions[k].since <= left.since }
+      before.states[i] == left
+        and every k in 0..updates.size { regions[k].need.first_request <= left.first_request }
     }
   }
 
