@@ -170,7 +170,7 @@ fn Planner.unquiet_blocks(self) -> List<Block> {
     clearing_the_slots(self, block)
   }
 
-  pack(tiles)
+  coalesce(tiles)
 }
 
 fn Planner.is_quiet(self, i: Size) -> Bool {

@@ -35,8 +35,12 @@ pub fn Rect.overlaps(self, other: Rect) -> Bool {
   @x < other.right() and other.x < @right() and @y < other.bottom() and other.y < @bottom()
 }
 
+// No picture is over 4096 tiles across or down. But a Rect needn't lie in a picture: it can start
+// at the last Coordinate and have the longest Length, and so end twice as far out.
+pub const last_grid_line = 8192
+
 // A position in the grid of tiles, across or down.
-pub type GridLine = Int where 0 <= it <= 8192
+pub type GridLine = Int where 0 <= it <= last_grid_line
 
 // An area in whole tiles. `right` and `bottom` are just outside it.
 pub data Block { left: GridLine, top: GridLine, right: GridLine, bottom: GridLine }
@@ -58,7 +62,7 @@ pub fn Block.covering(area: Rect) -> Block {
 }
 
 pub fn Block.of_tile(column: GridLine, row: GridLine) -> Block {
-  require column < 8192, row < 8192
+  require column < last_grid_line, row < last_grid_line
 
   Block { left: column, top: row, right: column + 1, bottom: row + 1 }
 }

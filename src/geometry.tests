@@ -9,3 +9,8 @@ test "rectangles that only touch don't overlap" {
 test "a block covers every tile that an area touches" {
   expect Block.covering(rect(15, 16, 2, 16)) == Block { left: 0, top: 1, right: 2, bottom: 2 }
 }
+
+test "the rectangle that reaches farthest ends at the last grid line" {
+  farthest = Block.covering(rect(65_535, 65_535, 65_535, 65_535))
+  expect farthest.right == last_grid_line and farthest.bottom == last_grid_line
+}

@@ -7,7 +7,7 @@
 
 part clusters, proofs/merge
 
-import ./geometry { Axis, Block, avoids }
+import ./geometry { Axis, Block, avoids, last_grid_line }
 
 // A cut uses up a slot, so it has to save an eighth of its box's cost, and this much more. It's
 // what four tiles cost at the quickest waveform.

@@ -3,10 +3,10 @@
 part cleaning, cleaning_rules, planner_rules, polling, proofs/cleaning, proofs/planner
 
 import ./change { Change, change_between, harder }
+import ./coalesce { coalesce }
 import ./demand { Demand }
 import ./geometry { Block, Length, Rect, avoids, tile_size }
 import ./merge { Need, Region, are_apart }
-import ./pack { pack }
 import ./picture { Picture, level_in, locating }
 import ./slots { Purpose, RunningUpdate, SlotCount, Slots, Update }
 import ./tally { Tally }

@@ -54,7 +54,8 @@ proof fn joined_fits<N: Need>(tiles: [Region<N>], axis: Axis, from: Int, to: Int
 spec fn Cut.divides(self, tiles: [Region<N>]) -> Bool {
   opaque
 
-  @before.fits_between(tiles, @axis, 0, @line) and @after.fits_between(tiles, @axis, @line, 8192)
+  @before.fits_between(tiles, @axis, 0, @line)
+    and @after.fits_between(tiles, @axis, @line, last_grid_line)
 }
 
 // Any line inside a tight box has tiles on both sides.
@@ -70,7 +71,7 @@ proof fn sides_fit<N: Need>(tiles: [Region<N>], box: Region<N>, axis: Axis, line
   }
 
   claim joined(tiles, axis, line, end) is some(after)
-    and after.fits_between(tiles, axis, line, 8192)
+    and after.fits_between(tiles, axis, line, last_grid_line)
 
   joined_fits(tiles, axis, start, line)
 }
@@ -173,7 +174,7 @@ proof fn halving<N: Need>(
 
   members = before[group.from..group.to]
   side_fits(cut.before, members, after[group.from..middle], cut.axis, 0, cut.line)
-  side_fits(cut.after, members, after[middle..group.to], cut.axis, cut.line, 8192)
+  side_fits(cut.after, members, after[middle..group.to], cut.axis, cut.line, last_grid_line)
   stays_inside(cut.before, members, group.region.block)
 }
 

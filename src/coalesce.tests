@@ -1,5 +1,5 @@
 // In a map, # is a tile and a space ends a row. The result has a letter for each block.
-fn packed(map: Str) -> Text {
+fn coalesced(map: Str) -> Text {
   require map.size <= 4096  // No picture is more tiles than this across or down.
 
   rows = map.split(' ').list()
@@ -10,7 +10,7 @@ fn packed(map: Str) -> Text {
     }
   }
 
-  blocks = pack(tiles)
+  blocks = coalesce(tiles)
   var drawn = ""
   for y, row in rows {
     if y > 0 { drawn.add(" ") }
@@ -23,7 +23,7 @@ fn packed(map: Str) -> Text {
   drawn
 }
 
-test packed {
+test coalesced {
   "... ..."         => "... ..."
   "### ###"         => "AAA AAA"
   "##.# ##.# ...#"  => "AA.B AA.B ...B"
@@ -41,7 +41,7 @@ test "each tile is in one block, and the blocks hold nothing else" (rows: [u8; 6
     }
   }
 
-  blocks = pack(tiles)
+  blocks = coalesce(tiles)
   expect blocks.sum(block => block.tile_count()) == tiles.size
   for tile in tiles { expect blocks.count(block => block.overlaps(tile)) == 1 }
 }

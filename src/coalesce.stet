@@ -1,9 +1,9 @@
-// Packs tiles into larger blocks that hold exactly those tiles. `merge` cuts along the edges of the
+// Joins tiles into larger blocks that hold exactly those tiles. `merge` cuts along the edges of the
 // blocks that are in its way, so it makes fewer cuts around a few large ones.
-import ./geometry { Axis, Block, avoids }
+import ./geometry { Axis, Block, avoids, last_grid_line }
 
 // Given tiles in reading order, a rectangle of them that stands alone becomes one block.
-pub fn pack(tiles: [Block]) -> List<Block> {
+pub fn coalesce(tiles: [Block]) -> List<Block> {
   claim are_same_ground(result, tiles)
 
   join_along(:down, join_along(:across, tiles))
@@ -25,7 +25,7 @@ fn join_along(axis: Axis, blocks: [Block]) -> List<Block> {
   var joined = List<Block>()
 
   // For each grid line, where in `joined` the latest block is that has its side on that line.
-  var latest = List<Size?>.filled(8193, none)
+  var latest = List<Size?>.filled(last_grid_line + 1, none)
   for block in blocks {
     line = block.start(other(axis))
     if latest[line] is some(i) and leads_into(joined[i], block, axis) {
