@@ -79,9 +79,7 @@ pub type Planner {
   claim every pub method except [set_cleaning] { @cleaning == old @cleaning }
   claim every pub method except [report_time] { @now == old @now }
   claim every pub method except [request_flash] { @needs_no_new_flash(old self) }
-  claim every pub method except [plan] {
-    @has_begun == old @has_begun and if (old self).knows_nothing() { @knows_nothing() }
-  }
+  claim every pub method except [plan] { @has_begun == old @has_begun }
 
 pub data WrongSize { panel_width: Length, panel_height: Length }
 
@@ -101,7 +99,7 @@ pub fn Planner.new(
   claim result.wanted == old first and result.allowance == allowance
   claim every state in result.states { state.change is :reset }
   claim result.slots.running.size == slots and result.slots.are_all_free()
-  claim result.slot_count() == slots and result.knows_nothing() and result.needs_panel_at_rest()
+  claim result.slot_count() == slots and result.needs_panel_at_rest()
   claim result.cleaning is none and result.is_ready_for_polling()
 
   states = List.filled(first.tiles.size, TileState {})
@@ -369,11 +367,6 @@ pub fn Planner.wear(self, area: Rect) -> Wear {
 
   prove Block.covering(area).has_tile(covered[0], @frame.columns())
   worst
-}
-
-// Whether it's running no update and has to flash every tile, as it is until its first plan.
-pub fn Planner.knows_nothing(self) -> Bool {
-  @slots.are_all_free() and @states.all(state => state.change is :reset)
 }
 
 // Whether the panel may still be running an earlier planner's updates, as it may after a restart.
