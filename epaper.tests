@@ -1,4 +1,5 @@
 import ./simulator { SimulatedPanel }
+import ./src/samples { a, b, c }
 
 // Drives the panel until it's idle, and returns the waveforms that it completed.
 fn settle(edit planner: Planner, edit panel: SimulatedPanel) -> List<Waveform> {
@@ -57,8 +58,6 @@ LostOrder is Panel {
 }
 
 test "when a start fails partway through a plan, just it and the unsent ones are flashed" {
-  a = Rect { x: 0, y: 0, width: 16, height: 16 }
-  (b, c) = (Rect { ..a, x: 144, y: 144 }, Rect { ..a, x: 80, y: 80 })
   var page = Picture(160, 160), planner = Planner(page, 4), panel = SimulatedPanel(160, 160, 4)
   _ = settle(edit planner, edit panel)
   for area in [a, b, c] { page.fill(area, black) }

@@ -1,25 +1,9 @@
-import ./picture { Level, black, white }
+import ./by_hand { paint, run_round, settled }
+import ./picture { black, white }
 import ./samples { rect }
 
-// An idle planner whose panel is white.
-fn settled(slots: SlotCount = 4, allowance: Allowance = Allowance {}) -> Planner {
-  var planner = Planner(Picture(200, 100), slots, allowance)
-  _ = planner.run_round()
-  planner
-}
-
-fn Planner.draw(edit self, area: Rect, level: Level) {
-  var picture = copy @wanted
-  picture.fill(area, level)
-  @submit(picture)
-}
-
-fn Planner.toggle(edit self, x: Int, y: Int) { @draw(rect(x, y, 1, 1), white - @wanted.get(x, y)) }
-
-fn Planner.run_round(edit self, celsius: Int = 20) -> List<Waveform> {
-  updates = @plan(celsius)
-  for update in updates { @finish(update.slot) }
-  updates.map(update => update.waveform)
+fn Planner.toggle(edit self, x: Int, y: Int) {
+  paint(edit self, [rect(x, y, 1, 1)], white - @wanted.get(x, y))
 }
 
 fn Planner.planned_areas(edit self) -> List<Rect> { @plan(20).map(update => update.area) }
@@ -35,7 +19,7 @@ test "the whole panel is flashed first, even if the picture is replaced before t
 }
 
 test "a change that's undone before it starts drives nothing" {
-  var planner = settled()
+  var planner = settled(200, 100)
   planner.toggle(5, 5)
   planner.toggle(5, 5)
   expect planner.is_idle()
@@ -43,7 +27,7 @@ test "a change that's undone before it starts drives nothing" {
 }
 
 test "a picture of another size is refused" {
-  var planner = settled()
+  var planner = settled(200, 100)
   expect planner.submit(each(Picture(199, 100, black), Picture(200, 101, black))) fails WrongSize {
     ..,
   }
@@ -52,9 +36,9 @@ test "a picture of another size is refused" {
 }
 
 test "distant changes run at once, each with its own waveform" {
-  var planner = settled()
-  planner.draw(rect(3, 3, 20, 5), black)
-  planner.draw(rect(199, 99, 1, 1), 7)
+  var planner = settled(200, 100)
+  paint(edit planner, [rect(3, 3, 20, 5)])
+  paint(edit planner, [rect(199, 99, 1, 1)], 7)
   expect planner.plan(20) == [
     Update { slot: 0, area: rect(0, 0, 32, 16), waveform: :animation },
     Update { slot: 1, area: rect(192, 96, 8, 4), waveform: :all_grays },
@@ -62,10 +46,10 @@ test "distant changes run at once, each with its own waveform" {
 }
 
 test "a busy area waits and keeps its pixels, while a free one goes ahead" {
-  var planner = settled()
+  var planner = settled(200, 100)
   planner.toggle(0, 0)
   expect planner.planned_areas() == [rect(0, 0, 16, 16)]
-  planner.draw(rect(0, 0, 32, 16), 5)
+  paint(edit planner, [rect(0, 0, 32, 16)], 5)
   expect planner.planned_areas() == [rect(16, 0, 16, 16)]
   expect planner.frame.get(0, 0) == black
   planner.finish(0)
@@ -73,14 +57,14 @@ test "a busy area waits and keeps its pixels, while a free one goes ahead" {
 }
 
 test "with one slot, all the changes share a rectangle" {
-  var planner = settled(slots: 1)
+  var planner = settled(200, 100, slots: 1)
   planner.toggle(0, 0)
   planner.toggle(199, 99)
   expect planner.planned_areas() == [rect(0, 0, 200, 100)]
 }
 
 test "the change that has waited longest gets the free slot, even if it's redrawn" {
-  var planner = settled(slots: 2)
+  var planner = settled(200, 100, slots: 2)
   planner.toggle(0, 99)
   _ = planner.plan(20)
   planner.toggle(192, 0)
@@ -92,7 +76,7 @@ test "the change that has waited longest gets the free slot, even if it's redraw
 }
 
 test "a requested flash goes behind older changes, and ahead of newer ones" {
-  var planner = settled(slots: 2)
+  var planner = settled(200, 100, slots: 2)
   planner.toggle(0, 99)
   _ = planner.plan(20)
   planner.toggle(192, 0)
@@ -104,10 +88,10 @@ test "a requested flash goes behind older changes, and ahead of newer ones" {
 }
 
 fn blinks(allowance: Allowance, celsius: Int) -> List<Waveform> {
-  var planner = settled(allowance: allowance), used = List<Waveform>()
+  var planner = settled(200, 100, allowance: allowance), used = List<Waveform>()
   for _ in 0..4 {
     planner.toggle(0, 0)
-    used.append(planner.run_round(celsius))
+    used.append(run_round(edit planner, celsius).map(update => update.waveform))
   }
 
   used
@@ -121,10 +105,11 @@ test blinks {
 }
 
 test "a worn tile is cut away from the fresh changes beside it, and flashes alone" {
-  var planner = settled(allowance: each(Allowance { quick_updates: 1 }, Allowance { ghost: 3 }))
+  var planner =
+    settled(200, 100, allowance: each(Allowance { quick_updates: 1 }, Allowance { ghost: 3 }))
   planner.toggle(0, 0)
-  _ = planner.run_round()
-  planner.draw(rect(0, 1, 64, 1), black)
+  run_round(edit planner)
+  paint(edit planner, [rect(0, 1, 64, 1)])
   expect planner.plan(20) == [
     Update { slot: 0, area: rect(0, 0, 16, 16), waveform: :flash },
     Update { slot: 1, area: rect(16, 0, 48, 16), waveform: :animation },
@@ -132,9 +117,9 @@ test "a worn tile is cut away from the fresh changes beside it, and flashes alon
 }
 
 fn areas_for_photo_and_text(celsius: Int) -> List<Rect> {
-  var planner = settled()
-  planner.draw(rect(0, 0, 16, 1), 7)
-  planner.draw(rect(16, 0, 48, 1), black)
+  var planner = settled(200, 100)
+  paint(edit planner, [rect(0, 0, 16, 1)], 7)
+  paint(edit planner, [rect(16, 0, 48, 1)])
   planner.plan(celsius).map(update => update.area)
 }
 
@@ -146,12 +131,12 @@ test areas_for_photo_and_text {
 
 // Draws one tile, and then its two neighbors in a rectangle that covers it.
 fn across_worn_tile(allowance: Allowance) -> List<Waveform> {
-  var planner = settled(1, allowance)
+  var planner = settled(200, 100, 1, allowance)
   planner.toggle(16, 0)
-  _ = planner.run_round()
+  run_round(edit planner)
   planner.toggle(0, 0)
   planner.toggle(32, 0)
-  planner.run_round()
+  run_round(edit planner).map(update => update.waveform)
 }
 
 test across_worn_tile {
@@ -160,7 +145,7 @@ test across_worn_tile {
 }
 
 test "a requested flash waits for the update under it, and survives a new picture" {
-  var planner = settled()
+  var planner = settled(200, 100)
   planner.toggle(0, 0)
   _ = planner.plan(20)
   planner.request_flash(rect(5, 5, 1, 1))
@@ -171,12 +156,12 @@ test "a requested flash waits for the update under it, and survives a new pictur
 }
 
 test "an area's wear is the worst of each kind among the tiles that it touches" {
-  var planner = settled()
+  var planner = settled(200, 100)
   planner.toggle(0, 0)
-  _ = planner.run_round()
+  run_round(edit planner)
   for gray in [7, 8] {
-    planner.draw(rect(16, 0, 1, 1), gray)
-    _ = planner.run_round()
+    paint(edit planner, [rect(16, 0, 1, 1)], gray)
+    run_round(edit planner)
   }
 
   expect planner.wear(rect(15, 15, 1, 1)) == Wear { quick_updates: 1, ghost: 3 }
@@ -186,7 +171,7 @@ test "an area's wear is the worst of each kind among the tiles that it touches" 
 }
 
 test "wear counts an update from its start, and not while it waits" {
-  var planner = settled()
+  var planner = settled(200, 100)
   corner = rect(199, 99, 1, 1)
   planner.toggle(199, 99)
   expect planner.wear(corner) == Wear {}

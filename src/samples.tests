@@ -8,6 +8,12 @@ pub type Side = Int where 1 <= it <= 70
 
 pub fn rect(x: Int, y: Int, width: Int, height: Int) -> Rect { Rect { x, y, width, height } }
 
+// The usual panel, and its first, last and middle tiles.
+pub const whole = rect(0, 0, 160, 160)
+pub const a = rect(0, 0, 16, 16)
+pub const b = rect(144, 144, 16, 16)
+pub const c = rect(80, 80, 16, 16)
+
 pub fn random_area(edit rng: Rng, bounds: Rect) -> Rect {
   x = rng.below(bounds.width)
   y = rng.below(bounds.height)

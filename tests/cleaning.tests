@@ -3,40 +3,17 @@ import ../epaper {
   Cleaning, Panel, Picture, Planner, Rect, Update, Waveform, Wear, black, drive, white,
 }
 import ../simulator { SimulatedPanel }
-import ../src/samples { rect }
+import ../src/by_hand { paint, run_round, settled }
+import ../src/samples { a, b, c, rect, whole }
 
-const a = Rect { x: 0, y: 0, width: 16, height: 16 }
-const b = Rect { x: 144, y: 144, width: 16, height: 16 }
-const c = Rect { x: 80, y: 80, width: 16, height: 16 }
-const whole = Rect { x: 0, y: 0, width: 160, height: 160 }
 const usual = Cleaning { pause: 2s, threshold: 6 }
 const endless = Duration.from_seconds(Int.max_value())
-
-// An idle planner whose panel is white, with cleaning on.
-fn settled(slots: Int = 4) -> Planner {
-  var planner = Planner(Picture(160, 160), slots)
-  planner.set_cleaning(usual)
-  run_round(edit planner)
-  planner
-}
-
-fn draw(edit planner: Planner, area: Rect, level: Int) {
-  var picture = copy planner.wanted
-  picture.fill(area, level)
-  planner.submit(picture)
-}
-
-fn run_round(edit planner: Planner) -> ignorable List<Update> {
-  updates = planner.plan(20)
-  for update in updates { planner.finish(update.slot) }
-  updates
-}
 
 // Swaps the black and white of an area that's all one or the other, and returns the updates.
 fn flip(edit planner: Planner, area: Rect, times: Int = 1) -> ignorable List<Update> {
   var updates = List<Update>()
   for _ in 0..times {
-    draw(edit planner, area, white - planner.wanted.get(area.x, area.y))
+    paint(edit planner, [area], white - planner.wanted.get(area.x, area.y))
     updates.append(run_round(edit planner))
   }
 
@@ -44,7 +21,7 @@ fn flip(edit planner: Planner, area: Rect, times: Int = 1) -> ignorable List<Upd
 }
 
 test "the next cleaning is a pause after the update that takes a tile to the threshold" {
-  var planner = settled()
+  var planner = settled(cleaning: usual)
   flip(edit planner, a)
   planner.report_time(1s)
   expect planner.next_cleaning() is none
@@ -57,7 +34,7 @@ test "the next cleaning is a pause after the update that takes a tile to the thr
 }
 
 test "the setting can change at any moment, and time counts while it's off" {
-  var planner = settled()
+  var planner = settled(cleaning: usual)
   flip(edit planner, a, 2)
   planner.set_cleaning(none)
   planner.report_time(500ms)
@@ -71,20 +48,20 @@ test "the setting can change at any moment, and time counts while it's off" {
 }
 
 test "a tile is left out while a change waits for it, and keeps its time if that's undone" {
-  var planner = settled()
+  var planner = settled(cleaning: usual)
   flip(edit planner, a, 2)
   planner.report_time(500ms)
   flip(edit planner, b, 2)
-  draw(edit planner, a, black)
+  paint(edit planner, [a], black)
   expect planner.next_cleaning() == 2s
-  draw(edit planner, a, white)
+  paint(edit planner, [a], white)
   expect planner.next_cleaning() == 1500ms
   planner.request_flash(whole)
   expect planner.next_cleaning() is none
 }
 
 test "time still counts after the longest sleeps" {
-  var planner = settled()
+  var planner = settled(cleaning: usual)
   for _ in 0..20 { planner.report_time(endless) }
   flip(edit planner, a, 2)
   planner.report_time(1ms)
@@ -100,7 +77,7 @@ fn jobs(updates: [Update]) -> List<(Waveform, Rect)> {
 }
 
 test "a tile is cleaned once, when its pause is over" {
-  var planner = settled()
+  var planner = settled(cleaning: usual)
   flip(edit planner, a, 2)
   expect planner.wear(a) == Wear { quick_updates: 2, ghost: 6 }
   expect planner.wear(whole) == planner.wear(a) and planner.wear(b) == Wear {}
@@ -119,7 +96,7 @@ test "a tile is cleaned once, when its pause is over" {
 }
 
 test "with no pause, a tile is due as soon as its update finishes" {
-  var planner = settled()
+  var planner = settled(cleaning: usual)
   planner.set_cleaning(Cleaning { pause: 0s, threshold: 3 })
   expect jobs(flip(edit planner, a)) == [(:animation, a)]
   expect not planner.is_idle() and planner.next_cleaning() == 0s
@@ -128,7 +105,7 @@ test "with no pause, a tile is due as soon as its update finishes" {
 }
 
 test "a tile below the threshold is left alone, until the threshold is lowered" {
-  var planner = settled()
+  var planner = settled(cleaning: usual)
   flip(edit planner, a)
   expect planner.wear(a).ghost == 3 and planner.next_cleaning() is none
   planner.report_time(1h)
@@ -140,10 +117,10 @@ test "a tile below the threshold is left alone, until the threshold is lowered" 
 }
 
 test "a due tile that changes first gets its usual waveform, and a new pause" {
-  var planner = settled()
+  var planner = settled(cleaning: usual)
   flip(edit planner, a, 2)
   planner.report_time(2s)
-  draw(edit planner, a, black)
+  paint(edit planner, [a], black)
   expect jobs(planner.plan(20)) == [(:animation, a)]
   expect planner.wear(a) == Wear { quick_updates: 3, ghost: 9 }
   expect planner.next_cleaning() is none
@@ -153,7 +130,7 @@ test "a due tile that changes first gets its usual waveform, and a new pause" {
 }
 
 test "the page is cleaned around a tile that isn't quiet" {
-  var planner = settled(), cleaned = List<Update>()
+  var planner = settled(cleaning: usual), cleaned = List<Update>()
   flip(edit planner, whole, 2)
   planner.report_time(1500ms)
   flip(edit planner, c)
@@ -175,7 +152,7 @@ test "the page is cleaned around a tile that isn't quiet" {
 }
 
 test "a running cleaning holds up the next round, but no change" {
-  var planner = settled()
+  var planner = settled(cleaning: usual)
   flip(edit planner, a, 2)
   planner.report_time(500ms)
   flip(edit planner, b, 2)
@@ -184,7 +161,7 @@ test "a running cleaning holds up the next round, but no change" {
   planner.report_time(500ms)
   expect planner.next_cleaning() == 0s
   expect planner.plan(20) == []
-  draw(edit planner, c, black)
+  paint(edit planner, [c], black)
   expect jobs(planner.plan(20)) == [(:animation, c)]
   planner.finish(0)
   expect jobs(planner.plan(20)) == [(:flash, b)]
@@ -192,10 +169,10 @@ test "a running cleaning holds up the next round, but no change" {
 
 test "a change goes first, and cleaning leaves the last free slot unless it's the only one" {
   slots = each(4, 2, 1)
-  var planner = settled(slots)
+  var planner = settled(slots: slots, cleaning: usual)
   flip(edit planner, a, 2)
   planner.report_time(2s)
-  draw(edit planner, b, black)
+  paint(edit planner, [b], black)
   if slots == 4 {
     expect jobs(planner.plan(20)) == [(:animation, b), (:flash, a)]
   } else {
@@ -205,7 +182,7 @@ test "a change goes first, and cleaning leaves the last free slot unless it's th
 }
 
 test "cleaning between scrolls keeps flashes out of them" {
-  var planner = settled()
+  var planner = settled(cleaning: usual)
   for _ in 0..5 {
     expect jobs(flip(edit planner, whole, 8)) == List.filled(8, (Waveform.animation, whole))
     planner.report_time(2s)
@@ -214,7 +191,7 @@ test "cleaning between scrolls keeps flashes out of them" {
 }
 
 test "with cleaning off, the flash comes in the middle of a scroll" {
-  var planner = settled(), flips = List<Update>()
+  var planner = settled(cleaning: usual), flips = List<Update>()
   planner.set_cleaning(none)
   for _ in 0..5 {
     flips.append(flip(edit planner, whole, 8))
@@ -227,7 +204,7 @@ test "with cleaning off, the flash comes in the middle of a scroll" {
 
 test "the rectangle whose due tile has been quiet longest goes first, however long ago that was" {
   (first, second) = each((a, b), (b, a))
-  var planner = settled(2)
+  var planner = settled(slots: 2, cleaning: usual)
   flip(edit planner, first, 2)
   planner.report_time(1us)
   flip(edit planner, second, 2)
@@ -238,7 +215,7 @@ test "the rectangle whose due tile has been quiet longest goes first, however lo
 }
 
 test "a rectangle takes in quiet tiles, but not one that's changing" {
-  var planner = settled()
+  var planner = settled(cleaning: usual)
 
   // The gap is too small a share of the whole to be worth a cut.
   (left, middle, right) = (rect(0, 0, 32, 16), rect(32, 0, 16, 16), rect(48, 0, 32, 16))
@@ -249,7 +226,7 @@ test "a rectangle takes in quiet tiles, but not one that's changing" {
   var undisturbed = copy planner
   expect jobs(undisturbed.plan(20)) == [(:flash, rect(0, 0, 80, 16))]
 
-  draw(edit planner, middle, black)
+  paint(edit planner, [middle], black)
   updates = planner.plan(20)
   expect updates.size == 3 and jobs(updates)[0] == (:animation, middle)
   expect jobs(updates).has((:flash, left)) and jobs(updates).has((:flash, right))
@@ -273,7 +250,7 @@ fn ghosted_panel() -> (Planner, SimulatedPanel) {
   planner.set_cleaning(usual)
   settle(edit planner, edit panel)
   for level in [black, white, black] {
-    draw(edit planner, a, level)
+    paint(edit planner, [a], level)
     settle(edit planner, edit panel)
   }
 

@@ -4,9 +4,8 @@ import sim
 import tasks
 import ../epaper { Panel, Picture, Planner, Rect, Update, drive }
 import ../simulator { SimulatedPanel }
-import ../src/samples { random_area }
+import ../src/samples { random_area, whole }
 
-const whole = Rect { x: 0, y: 0, width: 160, height: 160 }
 const first_flash = Update { slot: 0, area: whole, waveform: :flash }
 
 // It takes this long to load each update, and starts it even if that wait is interrupted.

@@ -1,26 +1,8 @@
 // How changes and cleanings are cut into rectangles, as a caller sees it.
 import random { Rng }
 import ../epaper { Cleaning, Picture, Planner, Rect, Update, Waveform, Wear, black, white }
-import ../src/samples { rect }
-
-// An idle planner whose panel is white.
-fn settled(width: Int, height: Int, slots: Int = 4) -> Planner {
-  var planner = Planner(Picture(width, height), slots)
-  run_round(edit planner)
-  planner
-}
-
-fn submit(edit planner: Planner, areas: [Rect], level: Int = black) {
-  var picture = copy planner.wanted
-  for area in areas { picture.fill(area, level) }
-  planner.submit(picture)
-}
-
-fn run_round(edit planner: Planner) -> ignorable List<Update> {
-  updates = planner.plan(20)
-  for update in updates { planner.finish(update.slot) }
-  updates
-}
+import ../src/by_hand { paint, run_round, settled }
+import ../src/samples { a, c, rect, whole }
 
 fn expect_one_each(updates: [Update], waveform: Waveform, areas: [Rect]) {
   expect updates.map(update => update.area).sorted_by(area => (area.y, area.x))
@@ -32,7 +14,7 @@ test "two fresh columns aren't flashed for the worn gutter between them" {
   columns = [rect(0, 0, 384, 600), rect(416, 0, 384, 600)]
   var planner = Planner.wake(Picture(800, 600), 4)
   for column in columns {
-    submit(edit planner, [column])
+    paint(edit planner, [column])
     expect_one_each(run_round(edit planner), :flash, [column])
   }
 
@@ -44,7 +26,7 @@ test "a page is drawn quickly around a worn tile that doesn't change" {
   worn = rect(400, 288, 16, 16)
   var planner = settled(800, 600, each(4, 16))
   for turn in 0..16 {
-    submit(edit planner, [worn], 7 + turn % 2)
+    paint(edit planner, [worn], 7 + turn % 2)
     run_round(edit planner)
   }
 
@@ -60,19 +42,19 @@ const in_the_way = rect(112, 96, 16, 16)
 const three_areas = [rect(0, 80, 48, 48), rect(64, 32, 96, 16), rect(64, 128, 64, 16)]
 
 test "areas that a running tile doesn't touch are drawn whole" {
-  var planner = settled(160, 160)
-  submit(edit planner, [in_the_way])
+  var planner = settled()
+  paint(edit planner, [in_the_way])
   _ = planner.plan(20)
-  submit(edit planner, three_areas)
+  paint(edit planner, three_areas)
   expect_one_each(planner.plan(20), :animation, three_areas)
 }
 
 test "areas that a fresh tile doesn't touch are cleaned whole, in one round" {
-  var planner = settled(160, 160)
-  submit(edit planner, three_areas)
+  var planner = settled()
+  paint(edit planner, three_areas)
   run_round(edit planner)
   planner.report_time(2s)
-  submit(edit planner, [in_the_way])
+  paint(edit planner, [in_the_way])
   run_round(edit planner)
   planner.set_cleaning(Cleaning { pause: 2s, threshold: 3 })
   expect_one_each(run_round(edit planner), :flash, three_areas)
@@ -117,21 +99,21 @@ test "solid areas around a tile in the way are drawn and cleaned whole" (seed: u
   areas = random_areas(edit rng, slots - rng.below(2), tile)
   if not lies_among(tile, areas) { return }
 
-  var planner = settled(160, 160, slots)
+  var planner = settled(slots: slots)
   is_cleaning = each(false, true)
   if is_cleaning {
-    submit(edit planner, areas)
+    paint(edit planner, areas)
     run_round(edit planner)
     planner.report_time(2s)
   }
 
-  submit(edit planner, [tile])
+  paint(edit planner, [tile])
   _ = planner.plan(20)
   if is_cleaning {
     planner.finish(0)
     planner.set_cleaning(Cleaning { pause: 2s, threshold: 3 })
   } else {
-    submit(edit planner, areas)
+    paint(edit planner, areas)
   }
 
   updates = planner.plan(20)
@@ -145,20 +127,19 @@ test "solid areas around a tile in the way are drawn and cleaned whole" (seed: u
 test "after waking, a thin border flashes everything inside it" {
   var planner = Planner.wake(Picture(160, 160), 4)
   edges = [rect(0, 0, 160, 1), rect(0, 159, 160, 1), rect(0, 0, 1, 160), rect(159, 0, 1, 160)]
-  submit(edit planner, edges)
-  expect_one_each(planner.plan(20), :flash, [rect(0, 0, 160, 160)])
+  paint(edit planner, edges)
+  expect_one_each(planner.plan(20), :flash, [whole])
 }
 
 test "a tile with no ghost points to spare is covered by a quick update, if it doesn't change" {
-  (a, c, whole) = (rect(0, 0, 16, 16), rect(80, 80, 16, 16), rect(0, 0, 160, 160))
-  var planner = settled(160, 160)
+  var planner = settled()
   for turn in 0..11 {
-    submit(edit planner, [c], if turn % 2 == 0 { black } else { white })
+    paint(edit planner, [c], if turn % 2 == 0 { black } else { white })
     run_round(edit planner)
   }
 
   expect planner.wear(c) == Wear { quick_updates: 11, ghost: 32 }
-  submit(edit planner, [whole])
+  paint(edit planner, [whole])
   expect_one_each(planner.plan(20), :animation, [whole])
   expect planner.wear(c) == Wear { quick_updates: 12, ghost: 32 }
   expect planner.wear(a) == Wear { quick_updates: 1, ghost: 3 }

@@ -4,11 +4,7 @@ import sim
 import tasks
 import ../epaper { Panel, Picture, Planner, Rect, Update, black, drive }
 import ../simulator { SimulatedPanel }
-import ../src/samples { rect }
-
-const a = Rect { x: 0, y: 0, width: 16, height: 16 }
-const b = Rect { x: 144, y: 144, width: 16, height: 16 }
-const whole = Rect { x: 0, y: 0, width: 160, height: 160 }
+import ../src/samples { a, b, rect, whole }
 
 type Silence { slots: List<Int> }
 

@@ -3,11 +3,8 @@ import ../epaper {
   Allowance, Cleaning, Panel, Picture, Planner, Rect, Update, Wear, WrongSize, black, drive, white,
 }
 import ../simulator { SimulatedPanel }
-import ../src/samples { rect }
-
-const a = Rect { x: 0, y: 0, width: 16, height: 16 }
-const b = Rect { x: 144, y: 144, width: 16, height: 16 }
-const whole = Rect { x: 0, y: 0, width: 160, height: 160 }
+import ../src/by_hand { run_round }
+import ../src/samples { a, b, rect, whole }
 
 // A white picture, with these areas in black.
 fn page_with(areas: [Rect]) -> Picture {
@@ -17,12 +14,6 @@ fn page_with(areas: [Rect]) -> Picture {
 }
 
 fn woken() -> Planner { Planner.wake(page_with([]), 4) }
-
-fn run_round(edit planner: Planner, celsius: Int = 20) -> ignorable List<Update> {
-  updates = planner.plan(celsius)
-  for update in updates { planner.finish(update.slot) }
-  updates
-}
 
 // Drives the panel until the planner is idle, and returns the updates that it completed.
 fn settle(edit planner: Planner, edit panel: SimulatedPanel) -> ignorable List<Update> {
