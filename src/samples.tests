@@ -1,6 +1,7 @@
 // What the tests draw with.
 import random { Rng }
 import ./geometry { Rect }
+import ./picture { Picture, black }
 import ./planner { Cleaning }
 
 // Up to five tiles, and seldom a whole number of them.
@@ -13,6 +14,13 @@ pub const whole = rect(0, 0, 160, 160)
 pub const a = rect(0, 0, 16, 16)
 pub const b = rect(144, 144, 16, 16)
 pub const c = rect(80, 80, 16, 16)
+
+// A white picture, with these areas in black.
+pub fn page_with(areas: [Rect], width: Int = 160, height: Int = 160) -> Picture {
+  var page = Picture(width, height)
+  for area in areas { page.fill(area, black) }
+  page
+}
 
 pub fn random_area(edit rng: Rng, bounds: Rect) -> Rect {
   x = rng.below(bounds.width)

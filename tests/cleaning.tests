@@ -1,10 +1,9 @@
 // Cleaning during pauses, as a caller sees it.
-import ../epaper {
-  Cleaning, Panel, Picture, Planner, Rect, Update, Waveform, Wear, black, drive, white,
-}
+import ../epaper { Cleaning, Panel, Picture, Planner, Rect, Update, Waveform, Wear, black, white }
 import ../simulator { SimulatedPanel }
 import ../src/by_hand { paint, run_round, settled }
 import ../src/samples { a, b, c, rect, whole }
+import ./driving { drive_once }
 
 const usual = Cleaning { pause: 2s, threshold: 6 }
 const endless = Duration.from_seconds(Int.max_value())
@@ -232,15 +231,18 @@ test "a rectangle takes in quiet tiles, but not one that's changing" {
   expect jobs(updates).has((:flash, left)) and jobs(updates).has((:flash, right))
 }
 
-// Drives the panel until the planner is idle, and returns the updates that it completed.
-fn settle(edit planner: Planner, edit panel: SimulatedPanel) -> ignorable List<Update> {
+// Polls as README.md's loop does, reporting the time, and expects to be done within 5 seconds. It
+// returns the updates that were completed.
+fn poll_until_idle(edit planner: Planner, edit panel: SimulatedPanel) -> ignorable List<Update> {
   var completed = List<Update>()
-  while not planner.is_idle() {
-    with Panel = edit panel { drive(edit planner) }
+  for _ in 0..500 {
+    if planner.is_idle() { break }
+    drive_once(edit planner, edit panel)
     completed.append(panel.advance(10ms))
     planner.report_time(10ms)
   }
 
+  expect planner.is_idle() and panel.shown() == planner.wanted
   completed
 }
 
@@ -248,10 +250,10 @@ fn settle(edit planner: Planner, edit panel: SimulatedPanel) -> ignorable List<U
 fn ghosted_panel() -> (Planner, SimulatedPanel) {
   var planner = Planner(Picture(160, 160), 4), panel = SimulatedPanel(160, 160, 4)
   planner.set_cleaning(usual)
-  settle(edit planner, edit panel)
+  poll_until_idle(edit planner, edit panel)
   for level in [black, white, black] {
     paint(edit planner, [a], level)
-    settle(edit planner, edit panel)
+    poll_until_idle(edit planner, edit panel)
   }
 
   (planner, panel)
@@ -263,16 +265,16 @@ test "a spoiled or unconfirmed cleaning is flashed again, even if cleaning is no
   panel.advance(2s)
   planner.report_time(2s)
   if each(true, false) {
-    with Panel = edit panel { drive(edit planner) }
+    drive_once(edit planner, edit panel)
     expect jobs(panel.running()) == [(:flash, a)]
     panel.spoil(0)
   } else {
     Panel.start.answer_next(:failed)
-    with Panel = edit panel { expect drive(edit planner) fails :not_started }
+    expect drive_once(edit planner, edit panel) fails :not_started
   }
 
   planner.set_cleaning(none)
-  expect jobs(settle(edit planner, edit panel)) == [(:flash, a)]
+  expect jobs(poll_until_idle(edit planner, edit panel)) == [(:flash, a)]
   expect panel.shown() == planner.wanted
   for y in 0..16 {
     for x in 0..16 { expect panel.brightness(x, y) == 0 }
@@ -283,7 +285,7 @@ test "README.md's loop sleeps through the pause in one nap, and ends with no gho
   var (planner, panel) = ghosted_panel()
   var long_naps = 0
   loop {
-    with Panel = edit panel { drive(edit planner) }
+    drive_once(edit planner, edit panel)
     nap = if planner.is_idle() { planner.next_cleaning() else break } else { 10ms }
     if nap > 10ms { long_naps += 1 }
     panel.advance(nap)
@@ -298,13 +300,13 @@ test "polling reads the thermometer only once a tile is due, and cleans nothing 
   readings = Panel.temperature.calls.size
   while planner.next_cleaning() != 0s {
     planner.set_cleaning(usual)
-    with Panel = edit panel { drive(edit planner) }
+    drive_once(edit planner, edit panel)
     planner.report_time(10ms)
   }
 
   expect Panel.temperature.calls.size == readings
   Panel.temperature.answer_next(:failed)
-  with Panel = edit panel { expect drive(edit planner) fails :no_temperature }
+  expect drive_once(edit planner, edit panel) fails :no_temperature
   expect panel.running() == []
-  expect jobs(settle(edit planner, edit panel)) == [(:flash, a)]
+  expect jobs(poll_until_idle(edit planner, edit panel)) == [(:flash, a)]
 }

@@ -2,30 +2,11 @@
 // busy, or if a waveform doesn't suit the levels or the temperature. A ledger in front of it
 // follows each tile's wear.
 import random { Rng }
-import ../epaper { Allowance, Cleaning, Panel, Picture, Planner, Update, black, drive, white }
+import ../epaper { Allowance, Cleaning, Panel, Picture, Planner, black, drive, white }
 import ../simulator { SimulatedPanel }
 import ../src/samples { random_area, random_celsius, random_cleaning, rect }
+import ./driving { Link }
 import ./ledger { Ledger }
-
-// A connection that may lose an order to start, the answer to one, the temperature or the status of
-// one slot.
-type Link = sound | loses_order | loses_answer | loses_temperature | loses_status(Size)
-
-Link is Panel {
-  fn temperature(self) -> Panel.temperature {
-    if self is :loses_temperature { :failed } else { Panel.temperature() }
-  }
-
-  fn status(self, slot: Size) -> Panel.status {
-    if self == :loses_status(slot) { :failed } else { Panel.status(slot) }
-  }
-
-  fn start(self, update: Update, frame: Picture) -> Panel.start {
-    if self is :loses_order { return :failed }
-    answer = Panel.start(update, frame)
-    if self is :loses_answer { :failed } else { answer }
-  }
-}
 
 type Session { page: Picture, planner: Planner, panel: SimulatedPanel, ledger: Ledger }
 
@@ -108,7 +89,7 @@ fn Session.act(edit self, edit rng: Rng) {
     5..=19 => @scribble(edit rng)
     20 => @restart()
     21 => @run(10ms, :loses_temperature)
-    22 => @run(10ms, :loses_status(rng.below(slots)))
+    22 => @run(10ms, :loses_status([rng.below(slots)]))
     else => @run(rng.below(500) * 1ms)
   }
 }

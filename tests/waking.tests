@@ -1,31 +1,13 @@
 // Waking from the picture that the panel already shows, as a caller sees it.
 import ../epaper {
-  Allowance, Cleaning, Panel, Picture, Planner, Rect, Update, Wear, WrongSize, black, drive, white,
+  Allowance, Cleaning, Panel, Picture, Planner, Rect, Update, Wear, WrongSize, black, white,
 }
 import ../simulator { SimulatedPanel }
 import ../src/by_hand { run_round }
-import ../src/samples { a, b, rect, whole }
-
-// A white picture, with these areas in black.
-fn page_with(areas: [Rect]) -> Picture {
-  var page = Picture(160, 160)
-  for area in areas { page.fill(area, black) }
-  page
-}
+import ../src/samples { a, b, page_with, rect, whole }
+import ./driving { drive_once, settle, white_panel }
 
 fn woken() -> Planner { Planner.wake(page_with([]), 4) }
-
-// Drives the panel until the planner is idle, and returns the updates that it completed.
-fn settle(edit planner: Planner, edit panel: SimulatedPanel) -> ignorable List<Update> {
-  var completed = List<Update>()
-  for _ in 0..5 {
-    with Panel = edit panel { drive(edit planner) }
-    completed.append(panel.advance(1s))
-  }
-
-  expect planner.is_idle() and panel.shown() == planner.wanted
-  completed
-}
 
 test "a woken planner is idle, and stays so when it's given the same picture" {
   var page = page_with([a])
@@ -108,35 +90,33 @@ test "a program carries on from its packed frame" {
 test "polling a woken planner leaves the panel alone while nothing is new" {
   var planner = woken(), panel = SimulatedPanel(160, 160, 4)
   planner.submit(page_with([]))
-  with Panel = edit panel { drive(edit planner) }
+  drive_once(edit planner, edit panel)
   expect Panel.status.calls.size + Panel.temperature.calls.size + Panel.start.calls.size == 0
 }
 
 test "a woken planner waits for an update that the one before it left running" {
   var planner = Planner(page_with([]), 4), panel = SimulatedPanel(160, 160, 4)
-  with Panel = edit panel { drive(edit planner) }
+  drive_once(edit planner, edit panel)
 
   planner = Planner.wake(planner.frame, 4)
-  with Panel = edit panel { drive(edit planner) }
+  drive_once(edit planner, edit panel)
   planner.submit(page_with([a]))
   expect settle(edit planner, edit panel).map(update => update.area) == [whole, a]
 }
 
 test "a woken planner starts nothing while a slot's status is unknown" {
-  var planner = Planner(page_with([]), 4), panel = SimulatedPanel(160, 160, 4)
-  settle(edit planner, edit panel)
+  var (planner, panel) = white_panel()
 
   planner = woken()
   planner.submit(page_with([a]))
   Panel.status.answer_next(each(:failed, :timed_out))
-  with Panel = edit panel { expect drive(edit planner) fails :no_status }
+  expect drive_once(edit planner, edit panel) fails :no_status
   expect panel.running() == []
   expect settle(edit planner, edit panel).map(update => update.area) == [a]
 }
 
 test "a woken planner redraws nothing for an update that was spoiled before it woke" {
-  var planner = Planner(page_with([]), 4), panel = SimulatedPanel(160, 160, 4)
-  settle(edit planner, edit panel)
+  var (planner, panel) = white_panel()
   panel.begin(Update { slot: 2, area: b, waveform: :flash }, planner.frame)
   panel.spoil(2)
 
@@ -150,7 +130,7 @@ test "a woken planner doesn't wait for its own updates" {
   var planner = woken(), panel = SimulatedPanel(160, 160, 4)
   for page in [page_with([a]), page_with([a, b])] {
     planner.submit(page)
-    with Panel = edit panel { drive(edit planner) }
+    drive_once(edit planner, edit panel)
   }
 
   expect panel.running().map(update => update.area) == [a, b]
