@@ -1,4 +1,3 @@
-import ./simulator { SimulatedPanel }
 import ./src/samples { a, b, c, page_with }
 import ./tests/driving { drive_once, settle, two_dots, waveforms, white_panel }
 
@@ -45,18 +44,6 @@ test "nothing starts without a temperature" {
   expect waveforms(settle(edit planner, edit panel)) == [:animation, :animation]
 }
 
-test "a slot whose status is unknown stays taken" {
-  var (planner, panel) = two_dots()
-  with Panel = edit panel {
-    drive(edit planner)
-    Panel.status.answer_next(each(:failed, :timed_out))
-    expect drive(edit planner) fails :no_status
-  }
-
-  expect planner.running_area(0) is not none
-  expect waveforms(settle(edit planner, edit panel)) == [:animation, :animation]
-}
-
 test "a new planner waits for an update that the one before it left running" {
   var (planner, panel) = two_dots()
   drive_once(edit planner, edit panel)
@@ -64,14 +51,6 @@ test "a new planner waits for an update that the one before it left running" {
 
   planner = Planner(planner.wanted, 2)
   expect waveforms(settle(edit planner, edit panel)) == [:animation, :flash]
-}
-
-test "a new planner starts nothing while a slot's status is unknown" {
-  var planner = Planner(Picture(160, 4), 2), panel = SimulatedPanel(160, 4, 2)
-  Panel.status.answer_next(each(:failed, :timed_out))
-  expect drive_once(edit planner, edit panel) fails :no_status
-  expect panel.running() == []
-  expect waveforms(settle(edit planner, edit panel)) == [:flash]
 }
 
 test "failures say what went wrong" {

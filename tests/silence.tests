@@ -5,7 +5,7 @@ import tasks
 import ../epaper { Panel, Picture, Planner, Rect, Update, drive }
 import ../simulator { SimulatedPanel }
 import ../src/samples { a, b, page_with, rect, whole }
-import ./driving { drive_once, settle, white_panel }
+import ./driving { drive_once, settle, two_dots, waveforms, white_panel }
 
 // A is turning black in slot 0, and is then wanted in white, and B in black.
 fn with_two_changes_waiting() -> (Planner, SimulatedPanel) {
@@ -14,6 +14,18 @@ fn with_two_changes_waiting() -> (Planner, SimulatedPanel) {
   drive_once(edit planner, edit panel)
   planner.submit(page_with([b]))
   (planner, panel)
+}
+
+test "a slot whose status is unknown stays taken" {
+  var (planner, panel) = two_dots()
+  with Panel = edit panel {
+    drive(edit planner)
+    Panel.status.answer_next(each(:failed, :timed_out))
+    expect drive(edit planner) fails :no_status
+  }
+
+  expect planner.running_area(0) is not none
+  expect waveforms(settle(edit planner, edit panel)) == [:animation, :animation]
 }
 
 test "a silent slot keeps its area, while the other slots carry on" {
@@ -142,6 +154,25 @@ test "a status that hangs holds up a change for 5 seconds, unless the caller's d
   expect Clock.monotonic() - began == min(deadline, 5s)
   expect (planner.running_area(1) == b) == (deadline > 5s)
   expect settle(edit planner, edit panel).all(update => update.waveform is :animation)
+}
+
+test "a new planner starts nothing while a slot's status is unknown" {
+  var planner = Planner(Picture(160, 4), 2), panel = SimulatedPanel(160, 4, 2)
+  Panel.status.answer_next(each(:failed, :timed_out))
+  expect drive_once(edit planner, edit panel) fails :no_status
+  expect panel.running() == []
+  expect waveforms(settle(edit planner, edit panel)) == [:flash]
+}
+
+test "a woken planner starts nothing while a slot's status is unknown" {
+  var (planner, panel) = white_panel()
+
+  planner = Planner.wake(page_with([]), 4)
+  planner.submit(page_with([a]))
+  Panel.status.answer_next(each(:failed, :timed_out))
+  expect drive_once(edit planner, edit panel) fails :no_status
+  expect panel.running() == []
+  expect settle(edit planner, edit panel).map(update => update.area) == [a]
 }
 
 test "a new or woken planner starts nothing while any one slot is silent" {

@@ -104,17 +104,6 @@ test "a woken planner waits for an update that the one before it left running" {
   expect settle(edit planner, edit panel).map(update => update.area) == [whole, a]
 }
 
-test "a woken planner starts nothing while a slot's status is unknown" {
-  var (planner, panel) = white_panel()
-
-  planner = woken()
-  planner.submit(page_with([a]))
-  Panel.status.answer_next(each(:failed, :timed_out))
-  expect drive_once(edit planner, edit panel) fails :no_status
-  expect panel.running() == []
-  expect settle(edit planner, edit panel).map(update => update.area) == [a]
-}
-
 test "a woken planner redraws nothing for an update that was spoiled before it woke" {
   var (planner, panel) = white_panel()
   panel.begin(Update { slot: 2, area: b, waveform: :flash }, planner.frame)
