@@ -1,8 +1,11 @@
 // How changes and cleanings are cut into rectangles, as a caller sees it.
 import random { Rng }
-import ../epaper { Cleaning, Picture, Planner, Rect, Update, Waveform, Wear, black, white }
+import ../epaper {
+  Allowance, Cleaning, Picture, Planner, Rect, Update, Waveform, Wear, black, white,
+}
 import ../src/by_hand { paint, run_round, settled }
-import ../src/samples { a, c, rect, whole }
+import ../src/samples { a, c, random_area, random_celsius, rect, whole }
+import ./audit { Audit }
 
 fn expect_one_each(updates: [Update], waveform: Waveform, areas: [Rect]) {
   expect updates.map(update => update.area).sorted_by(area => (area.y, area.x))
@@ -36,6 +39,73 @@ test "a page is drawn quickly around a worn tile that doesn't change" {
   updates = planner.plan(20)
   expect updates.size == 4 and planner.frame == page
   expect updates.all(update => update.waveform is :animation and not update.area.overlaps(worn))
+}
+
+// The smallest rectangle around these tiles.
+fn box_around(tiles: [Rect]) -> Rect? {
+  x = try tiles.map(tile => tile.x).min()
+  y = try tiles.map(tile => tile.y).min()
+  right = try tiles.map(tile => tile.right()).max()
+  bottom = try tiles.map(tile => tile.bottom()).max()
+  rect(x, y, right - x, bottom - y)
+}
+
+// An area's tiles, times the table's milliseconds for the waveform that it would get.
+fn Audit.cost(self, area: Rect, celsius: Int) -> Int {
+  waveform = @ledger.quickest(area, @page, celsius)
+  area.width.ceil_div(16) * area.height.ceil_div(16) * waveform.base_time.ms()
+}
+
+// The most that's saved by drawing an area's changes as two rectangles, found by trying every line.
+fn Audit.best_saving(self, area: Rect, celsius: Int) -> Int {
+  var changed = List<Rect>(), best = 0
+  for i, account in @ledger.accounts {
+    if @waiting_since[i] is not none and account.area.overlaps(area) { changed.push(account.area) }
+  }
+
+  var first_sides = List<Rect>()
+  for width in 16..area.width by 16 { first_sides.push(Rect { ..area, width }) }
+  for height in 16..area.height by 16 { first_sides.push(Rect { ..area, height }) }
+
+  uncut = @cost(area, celsius)
+  for side in first_sides {
+    first = box_around(changed.filter(tile => tile.overlaps(side))) else continue
+    second = box_around(changed.filter(tile => not tile.overlaps(side))) else continue
+    best = max(best, uncut - @cost(first, celsius) - @cost(second, celsius))
+  }
+
+  best
+}
+
+test "a plan that leaves a slot free misses no cut that would really save enough" (seed: u32) {
+  set_time_limit(120s)
+  var rng = random.new(seed)
+  allowance = Allowance { quick_updates: u16(1 + rng.below(4)), ghost: u16(3 + rng.below(16)) }
+  var audit = Audit(40 + rng.below(140), 1 + rng.below(130), 2 + rng.below(10), allowance)
+  if rng.chance(0.5) { audit.wake() }
+  celsius = random_celsius(edit rng)
+
+  // The same few areas are drawn again and again, so that fresh tiles lie beside worn ones.
+  areas = List.filled_by(6, _ => random_area(edit rng, audit.page.bounds()))
+  for _ in 0..20 {
+    for _ in 0..=rng.below(3) {
+      level = if rng.chance(0.8) { 15 * rng.below(2) } else { rng.below(16) }
+      audit.draw(areas[rng.below(areas.size)], level)
+    }
+
+    before = copy audit
+    updates = audit.plan(celsius)
+    if audit.running.has(none) {
+      for update in updates {
+        expect before.best_saving(update.area, celsius)
+          < before.cost(update.area, celsius) / 8 + 480
+      }
+    }
+
+    for slot in 0..audit.running.size {
+      if rng.chance(0.7) { audit.finish(slot) }
+    }
+  }
 }
 
 const in_the_way = rect(112, 96, 16, 16)
