@@ -121,6 +121,13 @@ pub spec fn Planner.is_saturated(self) -> Bool {
     or every state in @states { not state.is_ready() }
 }
 
+// The saved time is stale only while there's news, and something is running or waiting.
+spec fn Planner.is_ready_for_polling(self) -> Bool {
+  is_at_work = (any held in @slots.running { held is not none })
+    or any state in @states { state.change is not :unchanged }
+  @shortcuts.earliest_end is :known(_) or (@shortcuts.has_news and is_at_work)
+}
+
 // The update draws a change that has waited at least as long as any that's still left out.
 spec fn Planner.had_its_turn(self, before: Planner, update: Update) -> Bool {
   any i, drawn in before.states {

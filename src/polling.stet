@@ -48,17 +48,12 @@ inline fn Shortcuts.note_plan(edit self) { @has_news = false }
 
 inline fn Shortcuts.note_setting(edit self) { @earliest_end = :stale }
 
-// A caller who has news to act on is about to plan, so a look at the tiles now would be wasted.
-fn Planner.expects_polling(self) -> Bool { not @shortcuts.has_news or @is_drawn() }
-
-spec fn Planner.is_ready_for_polling(self) -> Bool {
-  not @expects_polling() or @shortcuts.earliest_end is :known(_)
-}
-
+// Looks at the tiles again if it has to, unless there's news and more to draw. Then the caller is
+// about to plan, and the look would be wasted.
 fn Planner.refresh_shortcuts(edit self) {
   claim @is_ready_for_polling()
 
-  if @expects_polling() { @shortcuts.earliest_end = :known(@earliest_end()) }
+  if not @shortcuts.has_news or @is_drawn() { @shortcuts.earliest_end = :known(@earliest_end()) }
 }
 
 fn Planner.earliest_end(self) -> Time? {
