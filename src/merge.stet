@@ -369,6 +369,7 @@ fn gather<N: Need>(
 
   var middle = from
   for i in from..to {
+    // Of the tiles that have been looked at, those that belong in front are before `middle`.
     invariant every k in from..i { belongs_in_front(tiles[k].block) == (k < middle) }
 
     if belongs_in_front(tiles[i].block) {
