@@ -1,14 +1,27 @@
 # epaper
 
-A refresh planner for electronic paper. Submit a picture whenever you like. The planner compares it
-with the panel a word at a time, merges the changes into a few rectangles, and runs them side by
-side in the panel's update slots. It tracks the ghosts that quick updates leave in each 16 by 16
-tile, and flashes a tile that can't take another. It can also clean them away while the page is
-being read.
+This package decides how to update an electronic paper display, or *panel*. You give it a new
+picture whenever you like, and it works out which rectangles to redraw, when, and how.
 
-## Using it
+A panel has two ways to redraw a rectangle. A *quick update* is fast, but leaves a faint trace of
+the old picture, which is called a *ghost*. A *flash* blinks the rectangle and takes most of a
+second, but wipes its ghosts away. The planner keeps track of the ghosts in each *tile* of 16 by 16
+pixels. It uses quick updates while it can, and flashes a tile that has had its allowance of them.
 
-Add the package with `stet add DIR local/epaper`, where DIR is this folder.
+A panel can also run a few updates at once, as long as they don't overlap. Each one takes up one of
+the panel's *slots* until it ends. The planner merges your changes into a few rectangles, and runs
+them side by side in those slots.
+
+## A first program
+
+Run these commands in the folder that holds this one, which is called `epaper` here. They make a
+program, and add the package to it. Adding it takes about a minute.
+
+    stet new hello tool empty
+    cd hello
+    stet add ../epaper local/epaper
+
+Replace src/main.stet with this. It draws a black bar on a simulated panel, so it needs no hardware.
 
 ```stet
 import local/epaper { Panel, Picture, Planner, Rect, black }
@@ -30,14 +43,30 @@ fn main() {
 }
 ```
 
+Then run it with `stet run`. It prints:
+
+    shown: true
+
+`submit` only records the picture. Each call of `drive` collects the updates that have ended and
+starts those that can, so keep calling it until the planner is *idle*, which means that it has
+nothing left to do. A new planner flashes the whole panel first, since nobody knows what it shows.
+
 Pictures have 16 levels, from 0 for black to 15 for white. Draw with `set` and `fill`, or read a
 four-bit frame buffer with `Picture.from_packed`. `planner.request_flash(area)` cleans an area early.
 
+To see ghosts building up and being cleaned, run the demo from this folder:
+
+    stet build demo/main.stet -o tmp/demo && tmp/demo
+
+## Driving a real panel
+
 For real hardware, provide the three operations of the `Panel` port in epaper.stet.
-`frame.packed(update.area)` gives the bytes to send. Or do without the port: start each update that
-`planner.plan(celsius)` returns, with pixels from `planner.frame`, and call `planner.finish(slot)`
-when it ends. After a restart or on waking, let the panel finish what it was doing before you
-`plan`, as `drive` does.
+The planner's *frame* is the picture that the panel will show once its running updates end, and
+`frame.packed(update.area)` gives the bytes to send.
+
+You can also do without the port. Start each update that `planner.plan(celsius)` returns, with
+pixels from `planner.frame`, and call `planner.finish(slot)` when it ends. After a restart or on
+waking, let the panel finish what it was doing before you `plan`, as `drive` does.
 
 `drive` gives each update 5 minutes to load and start, and the temperature and each slot's status 5
 seconds. A start that's cut short, by that limit or by your own deadline, is unconfirmed even if the
@@ -48,9 +77,7 @@ other slots, starts what it can, and then fails with `no_status`, even if someth
 since. So keep calling it. A canceled call stops at once, and a new or woken planner starts nothing
 until all its slots are known to be at rest.
 
-The demo draws ghosts building up and being cleaned:
-
-    stet build demo/main.stet -o tmp/demo && tmp/demo
+**A status that hangs costs each call 5 seconds, so a call with a shorter deadline starts nothing.**
 
 ## Powering down between updates
 
@@ -104,8 +131,10 @@ fn main() {
 
 ## Cleaning during pauses
 
-Turn cleaning on, and tell the planner how much time passes, since it reads no clock. This loop
-sleeps between cleanings:
+A *cleaning* is a flash that wipes ghosts away while the page is being read, so that fewer flashes
+interrupt it later. Ghosts are measured in *ghost points*, which the next section gives for each
+kind of update. Turn cleaning on, and tell the planner how much time passes, since it reads no
+clock. This loop sleeps between cleanings:
 
 ```stet
 import local/epaper { Cleaning, Panel, Picture, Planner, black, white }
@@ -141,7 +170,8 @@ fn main() {
 - A quiet tile is *due* if it has `threshold` ghost points or more. Due tiles are merged into
   rectangles of quiet tiles, and flashed. The planner isn't idle until that's done.
 - Changes go first, and cleaning leaves the last free slot for them, unless there's only one slot.
-  It goes in rounds: no cleaning starts while one from an earlier plan is running.
+  It goes in rounds: no cleaning starts while one from an earlier plan is running. The rectangle
+  whose due tile has been quiet longest goes first.
 - **With one or two slots, a constant animation can hold off cleaning,** however small it is.
 - `next_cleaning()` is the time until a tile is due. It's zero if one is, and none if cleaning is
   off or no tile will be. It leaves out tiles with something running or waiting.
@@ -152,7 +182,8 @@ fn main() {
 
 ## How a waveform is chosen
 
-A rectangle of changes gets the first drive sequence that suits its changing pixels and the
+A *waveform* is the drive sequence that an update uses. All but `flash` are quick updates. A
+rectangle of changes gets the first one in this table that suits its changing pixels and the
 temperature, and that all its tiles can afford.
 
 | Waveform | Changes it can make | Needs | Time | Ghost points |
@@ -163,16 +194,19 @@ temperature, and that all its tiles can afford.
 | `all_grays` | any | 5 °C | 450 ms | 1 |
 | `flash` | any | | 800 ms | cleans |
 
-Times and ghosts are twice these below 15 °C, and three times below 5 °C. Between flashes a tile may
-have 16 quick updates and 32 ghost points, unless you give `Planner` a third argument, such as
-`Allowance { quick_updates: 5, ghost: 10 }`.
+Times and ghosts are twice these below 15 °C, and three times below 5 °C. A quick update counts
+against every tile that it covers, and adds ghost points to those that it changes. Together, these
+two counts are a tile's *wear*.
+
+Between flashes a tile may have 16 quick updates and 32 ghost points. To change that *allowance*,
+give `Planner` a third argument, such as `Allowance { quick_updates: 5, ghost: 10 }`.
 
 ## How rectangles are chosen
 
 Changes share a rectangle unless cutting it in two saves an eighth of its area times its drive time,
 and a few tiles more. That goes by the waveform that each rectangle would really get, counting the
 unchanged tiles that it covers. The cuts that save most are made first, until there are as many
-rectangles as slots.
+rectangles as slots. The rectangle with the change that has waited longest starts first.
 
 Call a set of changed tiles that could start, joined along their sides, a *cluster*. If the boxes
 around the clusters overlap neither each other nor a running update, and are no more than the slots,
