@@ -229,95 +229,79 @@ Reporting time and polling take about 10 ns while nothing is new or due, and `is
 that quick. Planning a round of cleanings takes 0.4 ms for a whole page, and 3 ms around 30 tiles
 that aren't quiet. A checkerboard of 5,000 such tiles takes 70 ms.
 
-## What's proved, checked and tested
+## What's proved, and what's only tested
 
-Proved of the planner, for any size, number of slots and order of calls:
-- **The picture.** An idle planner's frame is exactly the last picture submitted, and a picture is
-  refused only if it's the wrong size. The frame changes only inside the updates that `plan`
-  returns, where it takes the wanted levels. A tile's first update is a flash, and so is its next
-  after a `request_flash`.
-- **No overlap.** Each update takes a free slot, and shares no pixel with another that's starting or
-  running. Only `finish` frees a slot.
-- **The allowance.** Each quick update adds one to the count of every tile that it covers, and adds
-  its ghost points to those that it changes. Only a flash clears either, and neither ever exceeds
-  the allowance.
-- **The waveform.** Each update's waveform can draw its pixels, and works at that temperature.
-  Except for a cleaning, it's the quickest that the rectangle's levels, its wear and the cold allow,
-  or a flash if one of its tiles is owed one. Only `Planner(…)` and `request_flash` leave a tile
-  owed a flash.
-- **Taking turns.** `plan` leaves no slot free while a change could start. Each update but a
-  cleaning draws a change that has waited at least as long as any that's passed over, and a newer
-  request goes behind them all. If nothing is running, one plan draws all the changes that are left.
-- **Cleaning.** A cleaning is a flash that covers a due tile, and only quiet ones. It starts only if
-  no waiting change can start, and no cleaning from an earlier plan is running. It leaves a slot
-  free, unless there's only one. Within those limits a plan leaves no tile due, and each cleaning
-  has a due tile that has been quiet at least as long as any that's passed over.
-- **Sleeping.** A tile's pause is the reported time since the `finish` of its last update.
-  `next_cleaning` and `wear` are exact, by the planner's records, and the planner isn't idle while a
-  tile is due. If it's idle with cleaning on and no next cleaning, every tile is below the
-  threshold. `plan` then returns nothing, however much time passes.
-- **Waking.** A woken planner is idle, with cleaning off, and the picture that it was given is its
-  frame and the last one submitted. Submit that picture, and it's still idle and plans nothing.
-  Each tile starts with the most wear that the allowance permits. Submit another picture, and the
-  first plan draws all of it that differs, with flashes only.
-- **No crash or hang.** `plan` never panics, and every loop ends. No index, sum or inner check can
-  fail in the planner, the pictures or `drive`, apart from the count of requests and the sum of
-  reported time, which last for 2^63 calls or more.
+The proofs are about what the planner tells the panel, for any size, number of slots and order of
+calls. That the panel really ends up showing the picture is only tested, on the simulated panel.
 
-Proved of `drive`, whatever the panel answers:
-- It plans for the temperature that was just read, and sends those updates once each, in order, with
-  the frame's pixels. It fails only if the panel gives a bad answer, or none in time, or if your
-  task is canceled.
-- With a new or woken planner, it starts nothing until the panel has said that each of that
-  planner's slots is at rest.
-- A running slot whose status can't be read doesn't stop it from collecting the others, or from
-  starting all that it can. It fails with `no_status` exactly when a status was missing.
-- It gives up a slot only when the panel says that the update is over. An area whose update was
-  spoiled, unconfirmed or never sent is marked for a flash. It asks for no flash unless an update
-  has gone wrong.
-- Once a plan has been made, it doesn't read the thermometer again until there's a new picture,
-  request or finished update, or a cleaning could start.
+| Topic | Proved | Only tested |
+|-|-|-|
+| The picture | An idle planner's frame is exactly the last picture submitted. | The panel ends up showing it, despite faults, restarts and waking. |
+| Overlap | Updates that run together never share a slot or a pixel. | |
+| Wear | No tile's recorded wear ever exceeds the allowance. | The panel's own tiles stay within it from one waking to the next. |
+| Waveforms | Each can draw its pixels at that temperature. A change gets the quickest that its rectangle can take. | The times and ghost points are those in the table. |
+| Rectangles | The frame changes only inside the updates that `plan` returns. | They're small and few, no worthwhile cut is missed while a slot is free, and clusters stay whole. |
+| Taking turns | A plan leaves no slot free while a change could start, and the longest wait gets a slot first. | Every change is drawn in the end. |
+| Cleaning | It flashes only quiet tiles, starts only when no change can, and leaves a slot free unless there's just one. | Every due ghost is cleaned in the end, and the cleanings in one plan come in order. |
+| Sleeping | `next_cleaning` and `wear` are exact, by the planner's records. With cleaning on, an idle planner with no next cleaning has every tile below the threshold. | Polling an idle planner is about as quick on a large panel as on a small one. |
+| Waking | The same picture starts nothing. The first plan for another draws all that differs, with flashes only. | Pauses count from waking, until a tile's first update. |
+| Pictures | `set`, `fill`, `get`, `packed` and `from_packed` are exact. A picture or a buffer is refused only if it's the wrong size. | Pictures that look the same are equal. |
 
-Proved of pictures, at any size:
-- A new picture is all one level. `set` and `fill` give just those pixels the level, as `get` reads
-  it.
-- `packed` gives exactly the area's levels, and `from_packed` reads exactly the buffer's. A buffer
-  is refused only if it's the wrong size.
+These are proved of `drive`, whatever the panel answers:
+- It sends the updates that were planned for the temperature it just read, in order and at most
+  once, with the frame's pixels.
+- It gives up a slot only when the panel says that its update is over. An update that was spoiled,
+  unconfirmed or never sent has its area marked for a flash, and `drive` asks for no other flash.
+- With a new or woken planner, it starts nothing until the panel has said that each slot is at rest.
+- It carries on past a running slot whose status can't be read, and fails with `no_status` exactly
+  when a status was missing. It fails only for a bad or late answer, or if your task is canceled.
+- After a plan, it doesn't read the thermometer again until something is new or a cleaning could
+  start.
 
-Where the proofs stop:
-- They're about what the panel is told. They take it that the panel draws what it confirms, and
-  reports its slots truly. Without `drive`, it's up to you to start each update and call `finish`.
-- They take it that the picture which you wake with is what the panel shows.
-- They're about one planner. If you restart with fewer slots, an update that's still running in one
-  of the others can be overlapped. If you wake with a smaller allowance, a tile may be more worn
-  than `wear` says, and cleaning may miss it.
-- They don't say that a change is drawn in the end, or a ghost cleaned. That's tested in whole
-  sessions. It needs you to keep calling and reporting time, and the panel to confirm and end its
-  updates. An area that always takes over 5 minutes to load is flashed again and again by `drive`.
-- Running out of memory isn't covered.
+Its time limits, and that a canceled call stops at once, are only tested. So is the simulated panel,
+which panics on purpose if an update breaks its rules, or if it's asked about a slot that it lacks.
+The tests use up to 128 slots, and up to 65,535 pixels on a side.
 
-Checked at run time, with a panic if you get it wrong: a pixel or an area that you pass is inside
-the picture, an area isn't empty, a level is 0 to 15, a slot that you `finish` is running, a pause
-or a reported time isn't negative, and a threshold is 1 or more.
+### Panics
 
-Only tested:
-- That the simulated panel ends up showing the picture, in random sessions with faults, restarts
-  and waking, and that its tiles stay within the allowance from one waking to the next.
-- That a woken planner's pauses count from waking, until a tile's first update.
-- The table's times and ghost points. A separate ledger judges waveforms and wear, in sessions with
-  up to 128 slots and 65,535 pixels on a side.
-- That rectangles are small and few, so that the rest of the panel is left alone, even after waking.
-- That a plan which leaves a slot free misses no cut that would save enough, and that clusters are
-  kept whole around tiles in their way.
-- The time limits, and that a canceled call stops at once.
-- That polling an idle planner takes about as long on a large panel as on a small one.
-- The order of the cleanings in one plan.
-- That pictures which look the same are equal, whatever their size.
-- The simulated panel itself. It panics on purpose if an update breaks its rules, or if it's asked
-  about a slot that it doesn't have.
+It's proved that `plan` never panics, and that every loop ends. No index, sum or inner check can
+fail in the planner, the pictures or `drive`, apart from the count of requests and the sum of
+reported time, which last for 2^63 calls or more. Running out of memory isn't covered.
+
+Your own arguments are checked on every call, which panics if one is wrong:
+- A pixel or an area has to be inside the picture, an area can't be empty, and a level is 0 to 15.
+- A slot that you `finish` has to be running.
+- A pause or a reported time can't be negative, and a threshold has to be 1 or more.
 
 `stet add` reports two calls of `panic`, ten unproved guards and two loops. Three of the guards are
 on the count of requests and the sum of time, one is on the count of waiting tiles, and the rest and
 the panics are in the simulated panel. The count of tiles is proved to fit, and the loops to end,
-which `stet prove deps` confirms. Your first `stet prove` or release takes about a minute, since it
+which `stet prove deps` confirms. Your first `stet prove` or release can take a minute, since it
 repeats some of the package's proofs.
+
+### Where the proofs stop
+
+- They take it that the panel draws what it confirms, and reports its slots truly. Without `drive`,
+  it's up to you to start each update and call `finish`.
+- They take it that the picture which you wake with is what the panel shows.
+- They're about one planner. If you restart with fewer slots, an update that's still running in one
+  of the others can be overlapped. If you wake with a smaller allowance, a tile may be more worn
+  than `wear` says, and cleaning may miss it.
+- They don't say that a change is drawn in the end, or a ghost cleaned. That needs you to keep
+  calling and reporting time, and the panel to confirm and end its updates. An area that always
+  takes over 5 minutes to load is flashed again and again by `drive`.
+
+## Working on the package
+
+`stet prove` proves the claims, and `stet test --scripts` runs the tests. The claims stand beside
+the code, and say more than the summary above.
+
+| To read about | Start with |
+|-|-|
+| `drive`, and the public names | epaper.stet |
+| Each tile's records, and starting updates | src/planner.stet |
+| Cleaning | src/cleaning.stet |
+| Why polling looks at no tile | src/polling.stet |
+| Choosing rectangles | src/merge.stet |
+| The terms that the claims use | src/planner_rules.stet and src/cleaning_rules.stet |
+| The tests' shared helpers | src/samples.tests, src/by_hand.tests, tests/driving.tests and tests/audit.tests |
