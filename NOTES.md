@@ -13,7 +13,7 @@ None.
 7. With cleaning on, if I stop submitting and let time pass, every tile ends below the threshold, and then nothing flashes again.
 8. Waking, and submitting the picture that the panel already shows, starts no update.
 9. A slot whose status can't be read keeps its area to itself and, once the planner has begun drawing, holds up no change that another slot could draw.
-10. In a plan that leaves a slot free, no rectangle of changes starts whole if cutting it in two would really save an eighth of its area times its drive time, and a few tiles more.
+10. In a plan that leaves a slot free, no rectangle of changes starts whole if cutting it in two would really save an eighth of its area times its drive time, and a few tiles more. Area is in whole tiles, drive time is the figure in README.md's table, and the few tiles are four, at 120 ms.
 
 ## Other rules that a user would notice
 - A picture's sides are 1 to 65,535 pixels, and needn't be whole tiles. Rectangles are whole tiles, cut off at the panel's edge.
@@ -22,7 +22,6 @@ None.
 - A requested flash waits its turn like any other change. A tile that's changed again while it waits keeps its place.
 - Wear counts from an update's start. A worn tile isn't flashed until an update covers it, a flash is requested or a cleaning takes it in. Its whole rectangle then flashes.
 - A due tile that changes before its cleaning starts gets its usual waveform.
-- In rule 10, area is in whole tiles, and drive time is the figure in README.md's table. The few tiles are four, at 120 ms.
 - Where the number of slots limits the number of rectangles, of changes or of cleanings, busy slots count too.
 - After an unconfirmed start, the rest of that plan isn't sent. The flash that mends a spoiled, unconfirmed or unsent update is a requested one, even if the update was a cleaning. So it may take the last free slot, and doesn't hold up the next round.
 - A slot that reports a spoiled update from before waking counts as at rest, and nothing is redrawn for it.
