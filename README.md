@@ -170,8 +170,8 @@ fn main() {
 - A quiet tile is *due* if it has `threshold` ghost points or more. Due tiles are merged into
   rectangles of quiet tiles, and flashed. The planner isn't idle until that's done.
 - Changes go first, and cleaning leaves the last free slot for them, unless there's only one slot.
-  It goes in rounds: no cleaning starts while one from an earlier plan is running. The rectangle
-  whose due tile has been quiet longest goes first.
+  It goes in rounds: no cleaning starts while one from an earlier plan is running. Otherwise a plan
+  starts as many as it may, beginning with the rectangle whose due tile has been quiet longest.
 - **With one or two slots, a constant animation can hold off cleaning,** however small it is.
 - `next_cleaning()` is the time until a tile is due. It's zero if one is, and none if cleaning is
   off or no tile will be. It leaves out tiles with something running or waiting.
@@ -238,10 +238,10 @@ calls. That the panel really ends up showing the picture is only tested, on the 
 |-|-|-|
 | The picture | An idle planner's frame is exactly the last picture submitted. | The panel ends up showing it, despite faults, restarts and waking. |
 | Overlap | Updates that run together never share a slot or a pixel. | |
-| Wear | No tile's recorded wear ever exceeds the allowance. | The panel's own tiles stay within it from one waking to the next. |
+| Wear | Each update is counted in the wear of its tiles, and that never exceeds the allowance. | The panel's own tiles stay within it from one waking to the next. |
 | Waveforms | Each can draw its pixels at that temperature. A change gets the quickest that its rectangle can take. | The times and ghost points are those in the table. |
 | Rectangles | The frame changes only inside the updates that `plan` returns. | They're small and few, no worthwhile cut is missed while a slot is free, and clusters stay whole. |
-| Taking turns | A plan leaves no slot free while a change could start, and the longest wait gets a slot first. | Every change is drawn in the end. |
+| Taking turns | A plan leaves no slot free while a change could start, and each rectangle of changes has one that has waited at least as long as any that's passed over. | Every change is drawn in the end. |
 | Cleaning | It flashes only quiet tiles, starts only when no change can, and leaves a slot free unless there's just one. | Every due ghost is cleaned in the end, and the cleanings in one plan come in order. |
 | Sleeping | `next_cleaning` and `wear` are exact, by the planner's records. With cleaning on, an idle planner with no next cleaning has every tile below the threshold. | Polling an idle planner is about as quick on a large panel as on a small one. |
 | Waking | The same picture starts nothing. The first plan for another draws all that differs, with flashes only. | Pauses count from waking, until a tile's first update. |
